@@ -1,0 +1,12 @@
+# Notes
+
+## Open questions
+- **What is the estimate when all runs die out in only some of the repeats?** SPEC.md says that dying out is reported and is never proof of impossibility. Such a repeat is reported as having died out, and counts as 0 in the mean and the spread, because leaving it out would make the estimate too high. If no repeat reaches the event, there is no estimate at all.
+
+## Rules that must always hold
+1. The estimate is right on average, however few runs I use and however poor my score is.
+2. All runs tied for the worst score are dropped together, and no better run goes with them.
+3. The estimate uses the true number of runs dropped.
+4. Every example path reaches the event, and replays exactly from its recorded random numbers.
+5. If all runs die out, I'm told so, and I'm never given a probability of 0.
+6. The spread comes from independent repeats, and the same seed gives me the same answer.
