@@ -1,0 +1,44 @@
+// What the user supplies: a random process, and how to tell where it stands.
+import random
+
+// Whether a run goes on, has stopped at the event, or has stopped without it.
+pub type Status = running | reached | missed
+
+// A random process. Its functions are stored ones, which can't use a port, so the state and the
+// generator decide everything that they do. That's what makes a path replay exactly.
+pub data Model<State: Owned + Copy> {
+  start: State,
+  step: fn(edit State, edit random.Rng),
+  // Higher is closer to the event. It's only asked of states that are still running.
+  score: fn(State) -> F64,
+  // Every run has to stop sooner or later.
+  status: fn(State) -> Status,
+}
+
+// The run stopped after this many steps, with random numbers left over.
+pub data StoppedEarly { steps: Size }
+
+StoppedEarly is Shown {
+  fn text(self) -> Text {
+    "the run stopped after {@steps.with_noun("step", "steps")}, with random numbers left over"
+  }
+}
+
+// Takes one step. However much randomness it needs, all of it comes from the one number.
+pub fn Model.take_step(self, edit state: State, number: u64) {
+  var rng = random.new(number)
+  @step(edit state, edit rng)
+}
+
+// Takes a step for each number, and returns the start and the state after each step.
+pub fn Model.replay(self, numbers: [u64]) -> List<State> fails StoppedEarly {
+  var state = copy @start
+  var states: List<State> = [state]
+  for steps, number in numbers {
+    if @status(state) != :running { fail StoppedEarly { steps } }
+    @take_step(edit state, number)
+    states.push(state)
+  }
+
+  states
+}
