@@ -16,3 +16,48 @@ fn height(position: Int) -> F64 { F64(position) }
 fn between(position: Int, top: Int) -> Status {
   if position >= top { :reached } else if position <= 0 { :missed } else { :running }
 }
+
+// A chain of five states that starts in the first. Each state has a score, and four equally likely
+// moves. Moves 5 and 6 miss, and 7 is the event. One step in eight misses anyway, so every run
+// ends.
+pub type Move = Int where 0 <= it <= 7
+pub type Small = Int where 0 <= it <= 3
+pub data Chain { moves: [[Move; 4]; 5], scores: [Small; 5] }
+
+pub fn chain_model(chain: Chain) -> Model<Int> {
+  Model { start: 0, step: follow(_, _, chain), score: score_in(_, chain), status: chain_status }
+}
+
+// The chance that a chain reaches its event, worked out with no random numbers.
+pub fn chain_odds(chain: Chain) -> F64 {
+  var odds = [0.0, 0.0, 0.0, 0.0, 0.0, 0.0, 0.0, 1.0]
+  for _ in 0..400 {
+    for state, moves in chain.moves {
+      var total = 0.0
+      for move in moves { total += odds[move] }
+      odds[state] = total / 4.0 * 0.875
+    }
+  }
+
+  odds[0]
+}
+
+fn follow(edit state: Int, edit rng: random.Rng, chain: Chain) {
+  state = if rng.below(8) == 0 { 5 } else { chain.moves[state][rng.below(4)] }
+}
+
+fn score_in(state: Int, chain: Chain) -> F64 { F64(chain.scores[state]) }
+
+fn chain_status(state: Int) -> Status {
+  if state < 5 { :running } else if state < 7 { :missed } else { :reached }
+}
+
+// A count that rises at each step, with this chance of being able to go on, until it's at the top.
+// The chance of the event is that chance to the power of the top.
+pub fn ladder(chance: F64, top: Int) -> Model<Int> {
+  Model { ..walk(chance, top + 1), step: climb_or_fall(_, _, chance) }
+}
+
+fn climb_or_fall(edit rung: Int, edit rng: random.Rng, chance: F64) {
+  rung = if rng.chance(chance) { rung + 1 } else { 0 }
+}

@@ -1,0 +1,112 @@
+import arrays
+import ./runs { numbers_of }
+import ./samples { Chain, chain_model, chain_odds, ladder, walk }
+
+fn played(model: Model<Int>, size: RunCount, seed: u64) -> Repeat {
+  var population = Population.new(model, size, random.new(seed))
+  population.play(model)
+}
+
+fn flat(_: Int) -> F64 { 7.0 }
+
+test "an event that's certain has an estimate of exactly 1" {
+  expect played(walk(1.0, 9), 5, 1) == :reached(1.0)
+  expect played(Model { ..walk(0.0, 9), start: 9 }, 5, 1) == :reached(1.0)
+}
+
+test "runs that are all tied die out, at the score that they got to" {
+  expect played(walk(0.0, 9), 5, 1) == :died_out(1.0)
+  expect played(Model { ..walk(0.1, 30), score: flat }, 50, 1) == :died_out(7.0)
+  expect played(Model { ..walk(1.0, 9), start: 0 }, 5, 1) == :died_out(none)
+}
+
+test "with a flat score, the estimate is just the share of runs that reached the event" (
+  seed: u64,
+) {
+  model = Model { ..walk(0.5, 2), score: flat }
+  var population = Population.new(model, 64, random.new(seed))
+  hits = population.runs.count(run => plain_path(run, model).last() == 2)
+  expect population.play(model) == :reached(F64(hits) / 64.0)
+}
+
+test "an estimate that's too small for an F64 doesn't become 0" {
+  expect played(ladder(0.5, 900), 40, 1) is :reached(estimate) and 0.0 < estimate < 1e-250
+  expect played(ladder(0.5, 1_000_000), 40, 1) == :too_small
+}
+
+// The plain view of a run: its whole path, from the start.
+fn plain_numbers(run: Run<Int>, model: Model<Int>) -> List<u64> { numbers_of(run.finish(model)) }
+
+fn plain_path(run: Run<Int>, model: Model<Int>) -> List<Int> {
+  model.replay(plain_numbers(run, model))
+}
+
+// A state of a chain as a number, where -1 is a miss and 99 is the event.
+fn plain_score(chain: Chain, state: Int) -> Int {
+  if state == 7 { 99 } else if state >= 5 { -1 } else { chain.scores[state] }
+}
+
+type FewRuns = Int where 2 <= it <= 6
+
+test "each round does what the rules say of whole paths" (chain: Chain, size: FewRuns, seed: u64) {
+  model = chain_model(chain)
+  var population = Population.new(model, size, random.new(seed)), weight = 1.0
+  loop {
+    numbers = population.runs.map(run => plain_numbers(run, model))
+    scores = numbers.map(path => model.replay(path).map(state => plain_score(chain, state)))
+    bests = scores.map(path => path.max() else panic("a path has its start"))
+    worst = bests.min() else panic("there are runs")
+    tied = bests.count(best => best == worst)
+
+    ending = population.play_round(model)
+    if tied == size {
+      if worst == 99 {
+        expect ending is some(:reached(estimate)) and (estimate - weight).abs() <= 1e-12 * weight
+      } else {
+        expect ending == :died_out(F64(worst))
+      }
+
+      return
+    }
+
+    expect ending is none
+    weight *= 1.0 - F64(tied) / F64(size)
+    for at, run in population.runs {
+      now = plain_numbers(run, model)
+      if bests[at] > worst {
+        expect now == numbers[at]
+        continue
+      }
+
+      // It shares the numbers of some survivor up to its first better state, and not one more.
+      first = model.replay(now).find_where(state => plain_score(chain, state) > worst)
+        else panic("a branch is no better than the run that it replaced")
+
+      expect numbers.any(parent => parent.first_items(first) == now[..first])
+      expect now.size == first or not numbers.any(parent => parent.has(now[first]))
+    }
+  }
+}
+
+// A fair mean is more than five standard errors out less than once in a million tries.
+fn is_right_on_average(model: Model<Int>, size: RunCount, repeats: Int, exact: F64) -> Bool {
+  var total = 0.0, squares = 0.0
+  for seed in 0..repeats {
+    estimate = if played(model, size, u64(seed)) is :reached(found) { found } else { 0.0 }
+    total += estimate
+    squares += (estimate - exact) * (estimate - exact)
+  }
+
+  error = squares.sqrt() / F64(repeats)
+  (total / F64(repeats) - exact).abs() <= 5.0 * error and error <= 0.02 * exact
+}
+
+test "the estimate is right on average, even with few runs and scores that tie or mislead" {
+  scores = each([0, 1, 2, 3, 3], [3, 2, 1, 0, 0], [0, 3, 0, 2, 1], [1, 1, 1, 1, 1])
+  chain = Chain {
+    moves: [[1, 1, 2, 5], [0, 2, 3, 5], [1, 3, 4, 6], [2, 4, 7, 5], [0, 3, 7, 7]],
+    scores: arrays.map(scores, score => samples.Small(score)),
+  }
+
+  expect is_right_on_average(chain_model(chain), each(2, 3, 10), 20_000, chain_odds(chain))
+}
