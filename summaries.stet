@@ -1,0 +1,81 @@
+// Turns independent repeats into one probability and its spread.
+import math
+import ./splitting { Repeat }
+
+pub type Probability = F64 where 0.0 < it <= 1.0
+
+pub data Summary {
+  // The mean of the repeats. One that didn't reach the event counts as 0, since leaving it out
+  // would make the mean too high.
+  probability: Probability,
+  // How much one repeat's estimate differs from the next: their sample standard deviation.
+  spread: F64,
+  // How far off the probability is likely to be: the spread over the root of the repeats' number.
+  standard_error: F64,
+  repeats: List<Repeat>,
+}
+
+// No repeat reached the event. That says nothing about whether the event is possible.
+pub data NoEstimate { repeats: List<Repeat> }
+
+// Returns how many of the repeats ended with all of their runs dying out.
+pub fn Summary.died_out(self) -> Size { @repeats.count(repeat => repeat is :died_out(_)) }
+
+pub fn summarize(take repeats: List<Repeat>) -> Summary fails NoEstimate {
+  require repeats.size >= 2
+  require every repeat in repeats {
+    if repeat is :reached(estimate) { estimate > 0.0 }
+  }
+
+  claim fails == every repeat in old repeats { repeat is not :reached(_) }
+  claim if succeeds { identical(result.repeats, old repeats) }
+
+  if not repeats.any(repeat => repeat is :reached(_)) { fail NoEstimate { repeats } }
+
+  // The square of an estimate below 1e-162 is 0 in an F64, so they're scaled up first.
+  estimates = repeats.map(repeat => if repeat is :reached(estimate) { estimate } else { 0.0 })
+  largest = estimates.max_by(estimate => estimate) else panic("there are repeats")
+  scaled = estimates.map(estimate => estimate / largest)
+
+  count = F64(repeats.size)
+  mean = math.exact_sum(scaled) / count
+  deviation = (math.sum_of(scaled, x => (x - mean) * (x - mean)) / (count - 1.0)).sqrt()
+  Summary {
+    probability: Probability(mean * largest),
+    spread: deviation * largest,
+    standard_error: deviation / count.sqrt() * largest,
+    repeats,
+  }
+}
+
+Summary is Shown {
+  fn text(self) -> Text {
+    "{rounded(@probability, 4)} with a standard error of {rounded(@standard_error, 2)}, "
+      + "from {@repeats.size} repeats{losses(@repeats)}"
+  }
+}
+
+NoEstimate is Shown {
+  fn text(self) -> Text {
+    "none of {@repeats.size} repeats reached the event{losses(@repeats)}. That doesn't show that "
+      + "it's impossible: try more runs, or a score that follows the way to the event more closely"
+  }
+}
+
+fn losses(repeats: [Repeat]) -> Text {
+  died_out = repeats.count(repeat => repeat is :died_out(_))
+  too_small = repeats.count(repeat => repeat is :too_small)
+
+  var text = ""
+  if died_out > 0 { text += "; all runs died out in {died_out}" }
+  if too_small > 0 { text += "; the estimate fell below 2.2e-308 in {too_small}" }
+  text
+}
+
+// Rounds a number that isn't negative to a few significant digits.
+fn rounded(number: F64, significant: Int) -> F64 {
+  (digits, exponent) = number.decimal_digits() else return number
+  extra = max("{digits}".size - significant, 0)
+  unit = 10.pow(extra)
+  F64.from_decimal((digits + unit / 2) / unit, exponent + extra)
+}

@@ -1,0 +1,42 @@
+fn is_close(a: F64, b: F64) -> Bool { (a - b).abs() <= 1e-12 * b }
+
+test "the mean and the spread are right at any scale" {
+  unit = each(0.125, 1e-9, 1e-200, 1e-307)
+  summary = summarize([:reached(unit), :reached(3.0 * unit), :reached(8.0 * unit)])
+  expect is_close(summary.probability, 4.0 * unit)
+  expect is_close(summary.spread, 13.0.sqrt() * unit)
+  expect is_close(summary.standard_error, (13.0 / 3.0).sqrt() * unit)
+}
+
+test "repeats that agree have no spread" {
+  summary = summarize([:reached(0.1), :reached(0.1), :reached(0.1)])
+  expect summary.probability == 0.1 and summary.spread == 0.0
+  expect "{summary}" == "0.1 with a standard error of 0, from 3 repeats"
+}
+
+test "a repeat that died out counts as 0, and is reported" {
+  summary = summarize([:died_out(3.0), :reached(4e-9), :too_small, :died_out(none)])
+  expect is_close(summary.probability, 1e-9) and is_close(summary.spread, 2e-9)
+  expect summary.died_out() == 2
+  expect "{summary}"
+    == "1e-9 with a standard error of 1e-9, from 4 repeats; all runs died out in 2; "
+      + "the estimate fell below 2.2e-308 in 1"
+}
+
+test "the smallest estimate among many that died out still isn't 0" {
+  repeats = List.filled(9_999, Repeat.died_out(1.0)) + [:reached(F64.smallest_normal())]
+  expect summarize(repeats).probability > 0.0
+}
+
+test "if no repeat reaches the event, there's no probability" {
+  repeats: List<Repeat> = [:died_out(3.0), :died_out(4.0)]
+  expect summarize(repeats) fails NoEstimate { .. }
+  expect "{NoEstimate { repeats }}"
+    == "none of 2 repeats reached the event; all runs died out in 2. That doesn't show that it's "
+      + "impossible: try more runs, or a score that follows the way to the event more closely"
+}
+
+test "numbers are shown to a few significant digits" {
+  expect rounded(1.23456e-9, 4) == 1.235e-9 and rounded(9.96e-20, 2) == 1e-19
+  expect rounded(0.5, 4) == 0.5 and rounded(0.0, 2) == 0.0
+}
