@@ -32,13 +32,36 @@ pub fn Model.take_step(self, edit state: State, number: u64) {
 
 // Takes a step for each number, and returns the start and the state after each step.
 pub fn Model.replay(self, numbers: [u64]) -> List<State> fails StoppedEarly {
+  claim if succeeds {
+    result.size == numbers.size + 1 and identical(result[0], @start)
+  }
+
+  claim if succeeds {
+    every at, number in numbers {
+      @status(result[at]) == :running and identical(result[at + 1], @after(result[at], number))
+    }
+  }
+
   var state = copy @start
   var states: List<State> = [state]
   for steps, number in numbers {
+    invariant states.size == steps + 1 and identical(states[steps], state)
+    invariant identical(states[0], @start)
+    invariant every at in 0..steps {
+      @status(states[at]) == :running and identical(states[at + 1], @after(states[at], numbers[at]))
+    }
+
     if @status(state) != :running { fail StoppedEarly { steps } }
     @take_step(edit state, number)
     states.push(state)
   }
 
   states
+}
+
+// Returns the state that one step leads to, for claims.
+fn Model.after(self, state: State, number: u64) -> State {
+  var next = copy state
+  @take_step(edit next, number)
+  next
 }

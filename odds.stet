@@ -5,8 +5,9 @@ pub module
 
 import parallel
 import random
+import ./examples
 import ./models
-import ./runs
+import ./runs { Leg }
 import ./splitting { Population }
 import ./summaries
 
@@ -14,6 +15,7 @@ pub type Probability = summaries.Probability
 
 pub type Model<State: Owned + Copy> = models.Model<State>
 pub type Status = models.Status
+pub type Example<State: Owned + Copy> = examples.Example<State>
 pub type Repeat = splitting.Repeat
 pub type Summary = summaries.Summary
 
@@ -26,7 +28,11 @@ pub data Options {
   runs: Size where it >= 2 = 1_000,
   // It takes two repeats to have a spread.
   repeats: Size where it >= 2 = 20,
+  // The most example paths to return.
+  examples: Size = 3,
 }
+
+pub data Estimate<State: Owned + Copy> { summary: Summary, examples: List<Example<State>> }
 
 // Estimates the probability that a run of the model stops at the event. The repeats share the
 // machine's cores, and the answer depends only on the arguments.
@@ -34,13 +40,31 @@ pub fn estimate<State: Owned + Copy>(
   model: Model<State>,
   seed: i128,
   options: Options = Options {},
-) -> Summary fails NoEstimate | ScoreIsNan {
-  claim if succeeds { result.repeats.size == options.repeats }
+) -> Estimate<State> fails NoEstimate | ScoreIsNan {
+  claim if succeeds { result.summary.repeats.size == options.repeats }
+  claim if succeeds {
+    every example in result.examples { example.is_path_to_event(model) }
+  }
 
-  repeats = parallel.filled_by(options.repeats, index => {
-    var population = Population.new(model, options.runs, random.stream(seed, index))
-    population.play(model)
+  outcomes = parallel.filled_by(options.repeats, index => {
+    play_repeat(model, options, random.stream(seed, index))
   })
 
-  summaries.summarize(repeats)
+  summary = summaries.summarize(outcomes.map(outcome => outcome.repeat))
+  paths = examples.take_turns(outcomes.map(outcome => outcome.paths), options.examples)
+  Estimate { summary, examples: paths.map(legs => examples.play_back(model, legs)) }
+}
+
+// All that's kept of a repeat once its runs are gone.
+type Outcome { repeat: Repeat, paths: List<List<Leg>> }
+
+fn play_repeat<State: Owned + Copy>(
+  model: Model<State>,
+  options: Options,
+  take rng: random.Rng,
+) -> Outcome {
+  var population = Population.new(model, options.runs, rng)
+  repeat = population.play(model)
+  wanted = if repeat is :reached(_) { options.examples } else { 0 }
+  Outcome { repeat, paths: population.paths(model, wanted) }
 }

@@ -1,4 +1,4 @@
-import ./samples { ladder, walk }
+import ./samples { Chain, chain_model, chain_odds, ladder, walk }
 
 // The gambler's ruin formula.
 fn walk_odds(up: F64, top: Int) -> F64 {
@@ -6,7 +6,8 @@ fn walk_odds(up: F64, top: Int) -> F64 {
   (ratio - 1.0) / (ratio.powi(top) - 1.0)
 }
 
-fn agrees(summary: Summary, exact: F64) -> Bool {
+fn agrees<State: Owned + Copy>(found: Estimate<State>, exact: F64) -> Bool {
+  summary = found.summary
   (summary.probability - exact).abs() <= 4.0 * summary.standard_error
     and summary.standard_error <= 0.1 * exact
 }
@@ -40,7 +41,7 @@ test "a score that's continuous" {
 test "the standard error says how far off estimates really are" {
   var squares = 0.0
   for seed in 0..200 {
-    summary = estimate(ladder(0.5, 10), seed, Options { runs: 100 })
+    summary = estimate(ladder(0.5, 10), seed, Options { runs: 100 }).summary
     squares += ((summary.probability - 1.0 / 1024.0) / summary.standard_error).powi(2)
   }
 
@@ -53,9 +54,10 @@ test "a seed decides the answer, and no two repeats share their random numbers" 
   options = Options { runs: 101, repeats: 5 }
   first = estimate(model, 1, options)
   expect estimate(model, 1, options) == first
-  expect estimate(model, 1, Options { ..options, repeats: 2 }).repeats == first.repeats[..2]
+  expect estimate(model, 1, Options { ..options, repeats: 2 }).summary.repeats
+    == first.summary.repeats[..2]
 
-  both = first.repeats + estimate(model, 2, options).repeats
+  both = first.summary.repeats + estimate(model, 2, options).summary.repeats
   expect both.all(repeat => both.count(other => other == repeat) == 1)
 }
 
@@ -66,8 +68,8 @@ test "an event that's possible, but never reached, gets no probability" {
 }
 
 test "the mean stays right when most repeats die out" {
-  summary = estimate(ladder(0.5, 5), 1, Options { runs: 2, repeats: 5_000 })
-  expect summary.died_out() > 2_500 and agrees(summary, 1.0 / 32.0)
+  found = estimate(ladder(0.5, 5), 1, Options { runs: 2, repeats: 5_000 })
+  expect found.summary.died_out() > 2_500 and agrees(found, 1.0 / 32.0)
 }
 
 fn nan_near_the_top(position: Int) -> F64 {
@@ -76,4 +78,53 @@ fn nan_near_the_top(position: Int) -> F64 {
 
 test "a score of NaN is refused, even far into the search" {
   expect estimate(Model { ..ladder(0.5, 30), score: nan_near_the_top }, 1) fails ScoreIsNan {}
+}
+
+test "an example replays by hand from its numbers, and reaches the event" (seed: u64) {
+  found = estimate(walk(0.4, 12), seed, Options { runs: 60, repeats: 2, examples: 5 })
+  expect found.examples.size == 5
+  for example in found.examples {
+    var states: List<Int> = [1]
+    for at, number in example.numbers {
+      expect 0 < states[at] < 12
+      var rng = random.new(number)
+      states.push(states[at] + if rng.chance(0.4) { 1 } else { -1 })
+    }
+
+    expect example.states == states and states.last() == 12
+  }
+}
+
+test "any chain's examples replay, and there's no estimate without one" (chain: Chain, seed: u64) {
+  model = chain_model(chain)
+  found = estimate(model, seed, Options { runs: 3, repeats: 4, examples: 12 }) catch e {
+    expect e is NoEstimate(_)
+    return
+  }
+
+  expect chain_odds(chain) > 0.0 and not found.examples.is_empty()
+  expect Set.of(found.examples.map(example => example.numbers)).size == found.examples.size
+  for example in found.examples {
+    expect model.replay(example.numbers) == example.states and example.states.last() == 7
+  }
+}
+
+test "the first examples come from different repeats" {
+  found = estimate(walk(0.3, 20), 1, Options { runs: 50, repeats: 4, examples: 4 })
+  numbers = found.examples.flat_map(example => example.numbers)
+  expect found.examples.size == 4 and Set.of(numbers).size == numbers.size
+}
+
+test "the number of examples doesn't change the estimate" {
+  options = Options { runs: 10, repeats: 2, examples: 0 }
+  without = estimate(ladder(0.9, 3), 1, options)
+  all = estimate(ladder(0.9, 3), 1, Options { ..options, examples: 1 << 56 })
+  expect without.examples.is_empty() and 2 <= all.examples.size <= 20
+  expect without.summary == all.summary
+}
+
+test "a start that's at the event is its own, only example" {
+  found = estimate(Model { ..walk(0.5, 4), start: 4 }, 1)
+  expect found.summary.probability == 1.0
+  expect found.examples == [Example { numbers: [], states: [4] }]
 }

@@ -4,7 +4,7 @@
 import random
 import ./models { Model }
 import ./rankings { Entry, Ranking }
-import ./runs { Run }
+import ./runs { Leg, Run }
 
 // A dropped run needs another to branch from.
 pub type RunCount = Size where it >= 2
@@ -99,6 +99,17 @@ fn Population.play_round(edit self, model: Model<State>) -> Repeat? {
 
   for branch in branches { @ranking.add(branch) }
   none
+}
+
+// Returns the paths of the runs, without copies, until it has as many as are wanted.
+pub fn Population.paths(self, model: Model<State>, wanted: Size) -> List<List<Leg>> {
+  var paths = Set<List<Leg>>()
+  for run in @runs {
+    if paths.size == wanted { break }
+    paths.add(run.finish(model))
+  }
+
+  paths.keys()
 }
 
 // Holds between rounds: there are as many runs ranked as there were at the start.

@@ -1,0 +1,40 @@
+// The paths to the event that are returned with an estimate.
+import ./models { Model }
+import ./runs { Leg, numbers_of }
+
+pub data Example<State: Owned + Copy> {
+  // The random number of each step, which `Model.replay` takes.
+  numbers: List<u64>,
+  // The start, and the state after each step. The last is at the event.
+  states: List<State>,
+}
+
+// Plays a path that the search says has reached the event. The states come from the same replay
+// that the user would run, so a slip in the search's records can't pass for an example.
+pub fn play_back<State: Owned + Copy>(model: Model<State>, legs: [Leg]) -> Example<State> {
+  claim result.is_path_to_event(model)
+
+  numbers = numbers_of(legs)
+  states = model.replay(numbers) catch _ { panic("an example path stopped before its last step") }
+  if model.status(states[numbers.size]) != :reached { panic("an example path missed the event") }
+  Example { numbers, states }
+}
+
+pub spec fn Example.is_path_to_event(self, model: Model<State>) -> Bool {
+  model.replay(@numbers) returns states
+    and identical(states, @states)
+    and model.status(states[@numbers.size]) == :reached
+}
+
+// Takes each repeat's first path, then each one's second, and so on. The paths of one repeat share
+// ancestors and often look alike, while those of different repeats are independent.
+pub fn take_turns(repeats: [List<List<Leg>>], wanted: Size) -> List<List<Leg>> {
+  var chosen = Set<List<Leg>>()
+  for turn in 0..(repeats.map(paths => paths.size).max() else 0) {
+    for paths in repeats {
+      if chosen.size < wanted and paths.get(turn) is some(path) { chosen.add(path) }
+    }
+  }
+
+  chosen.keys()
+}
