@@ -1,0 +1,40 @@
+// Runs the built package at sizes that the other tests don't reach, against exact answers.
+import odds { Model, Options, Status }
+import random
+
+data Disagrees { name: Text }
+
+fn up_or_down(edit position: Int, edit rng: random.Rng, up: F64) {
+  position += if rng.chance(up) { 1 } else { -1 }
+}
+
+fn height(position: Int) -> F64 { F64(position) }
+
+fn between(position: Int, top: Int) -> Status {
+  if position >= top { :reached } else if position <= 0 { :missed } else { :running }
+}
+
+fn check_walk(name: Str, up: F64, top: Int, options: Options) {
+  model = Model { start: 1, step: up_or_down(_, _, up), score: height, status: between(_, top) }
+  start = Clock.monotonic()
+  found = odds.estimate(model, 1, options)
+
+  // The gambler's ruin formula.
+  ratio = (1.0 - up) / up
+  exact = (ratio - 1.0) / (ratio.powi(top) - 1.0)
+  steps = found.examples.map(example => example.numbers.size)
+  Console.print("{name}: {found.summary}, against {exact}")
+  Console.print("  took {Clock.monotonic() - start}, with examples of {steps} steps")
+
+  error = found.summary.standard_error
+  is_close = (found.summary.probability - exact).abs() <= 4.0 * error and error <= 0.25 * exact
+  replays = found.examples.all(example => model.replay(example.numbers).last() == top)
+  if not (is_close and replays and steps.size == options.examples) { fail Disagrees { name } }
+}
+
+fn main() {
+  check_walk("many runs", 1.0 / 3.0, 30, Options { runs: 50_000, repeats: 8 })
+  check_walk("many repeats", 1.0 / 3.0, 10, Options { runs: 10, repeats: 100_000 })
+  check_walk("long paths", 0.499, 1_000, Options { runs: 100, repeats: 12 })
+  check_walk("tiny odds", 0.25, 200, Options { runs: 2_000, repeats: 12 })
+}
