@@ -11,11 +11,10 @@ import ./runs { Leg }
 import ./splitting { Population }
 import ./summaries
 
-pub type Probability = summaries.Probability
-
 pub type Model<State: Owned + Copy> = models.Model<State>
 pub type Status = models.Status
 pub type Example<State: Owned + Copy> = examples.Example<State>
+pub type Probability = summaries.Probability
 pub type Repeat = splitting.Repeat
 pub type Summary = summaries.Summary
 
@@ -42,6 +41,7 @@ pub fn estimate<State: Owned + Copy>(
   options: Options = Options {},
 ) -> Estimate<State> fails NoEstimate | ScoreIsNan {
   claim if succeeds { result.summary.repeats.size == options.repeats }
+  claim if succeeds { result.summary.repeats.any(repeat => repeat is :reached(_)) }
   claim if succeeds {
     every example in result.examples { example.is_path_to_event(model) }
   }

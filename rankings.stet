@@ -14,13 +14,20 @@ pub table Progress.is_behind(self, other: Progress) -> Bool {
   _          | _          => true
 }
 
+// The claims below lean on that order, so this says that it's the one that a user expects.
+pub proof fn higher_scores_are_better(a: Score, b: Score) {
+  claim Progress.scored(a).is_behind(:scored(b)) == (a < b)
+  claim Progress.scored(a).is_behind(:reached) and not Progress.reached.is_behind(:scored(a))
+  claim Progress.missed.is_behind(:scored(a)) and not Progress.scored(a).is_behind(:missed)
+}
+
 // A run's position in its population, and the best progress on its whole path.
 pub data Entry { run: Size, best: Progress }
 
 pub type Ranking {
   heap: Heap<Entry> = Heap(),
   // The product of the shares of the runs that survived each round.
-  pub readonly weight: F64 = 1.0,
+  pub readonly weight: F64 where 0.0 <= it <= 1.0 = 1.0,
 }
   claim is_heap(@heap.items(), is_worse)
 
@@ -31,7 +38,11 @@ pub fn Ranking.new() -> Ranking {
 }
 
 // The runs that haven't been dropped, in no particular order.
-pub fn Ranking.entries(self) -> [Entry] { @heap.unordered() }
+pub fn Ranking.entries(self) -> [Entry] {
+  claim identical(result, @heap.items())
+
+  @heap.unordered()
+}
 
 pub fn Ranking.add(edit self, entry: Entry) {
   claim is_permutation(@entries(), (old self).entries() + [entry])

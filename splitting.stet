@@ -46,7 +46,7 @@ pub fn Population.new(
 pub fn Population.play(edit self, model: Model<State>) -> Repeat {
   proved require @is_ready()
 
-  claim if succeeds and result is :reached(estimate) { estimate > 0.0 }
+  claim if succeeds { @has_ended_as(result) }
 
   loop {
     invariant @is_ready()
@@ -68,10 +68,11 @@ fn Population.play_round(edit self, model: Model<State>) -> Repeat? {
     (result is some(:died_out(_))) == (all_tied and not all_reached)
   }
 
-  claim if succeeds and result is some(:reached(estimate)) { estimate == old @ranking.weight }
+  claim if succeeds and result is some(ending) { @has_ended_as(ending) }
+  claim if succeeds and all_reached { identical(@ranking.weight, old @ranking.weight) }
   claim if succeeds and result is none { @is_ready() and @runs.size == old @runs.size }
 
-  // The harm to rule out: a weight that takes one run off when several went.
+  // The weight goes by how many runs were really tied, and not by one for each round.
   claim if succeeds and result is none {
     spec survivors = before.size - before.count(entry => entry.best == (old @ranking).worst())
     identical(@ranking.weight, old @ranking.weight * (F64(survivors) / F64(before.size)))
@@ -86,7 +87,7 @@ fn Population.play_round(edit self, model: Model<State>) -> Repeat? {
     return :died_out(if level is :scored(score) { score } else { none })
   }
 
-  if not (@ranking.weight >= F64.smallest_normal()) { return :too_small }
+  if @ranking.weight < F64.smallest_normal() { return :too_small }
 
   // No branch is ranked until all are made, so that only a survivor can be a parent.
   var branches = List<Entry>()
@@ -110,6 +111,16 @@ pub fn Population.paths(self, model: Model<State>, wanted: Size) -> List<List<Le
   }
 
   paths.keys()
+}
+
+spec fn Population.has_ended_as(self, ending: Repeat) -> Bool {
+  match ending {
+    :reached(estimate) => estimate > 0.0
+      and estimate == @ranking.weight
+      and every entry in @ranking.entries() { entry.best is :reached }
+    :died_out(_) => @ranking.entries().is_empty()
+    :too_small => @ranking.weight < F64.smallest_normal()
+  }
 }
 
 // Holds between rounds: there are as many runs ranked as there were at the start.
