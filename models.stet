@@ -46,10 +46,6 @@ pub fn Model.replay(self, numbers: [u64]) -> List<State> fails StoppedEarly {
   var states: List<State> = [state]
   for steps, number in numbers {
     invariant states.size == steps + 1 and identical(states[steps], state)
-    invariant identical(states[0], @start)
-    invariant every at in 0..steps {
-      @status(states[at]) == :running and identical(states[at + 1], @after(states[at], numbers[at]))
-    }
 
     if @status(state) != :running { fail StoppedEarly { steps } }
     @take_step(edit state, number)

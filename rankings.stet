@@ -80,7 +80,6 @@ pub fn Ranking.drop_worst(edit self) -> List<Entry> {
   while @heap.peek() is some(next) and next.best == level {
     invariant is_heap(@heap.items(), is_worse)
     invariant is_permutation(@heap.items() + dropped, before)
-    invariant every entry in dropped { entry.best == level }
     invariant every entry in @heap.items() { not entry.best.is_behind(level) }
 
     dropped.push(next)

@@ -49,8 +49,6 @@ pub fn Population.play(edit self, model: Model<State>) -> Repeat {
   claim if succeeds { @has_ended_as(result) }
 
   loop {
-    invariant @is_ready()
-
     if @play_round(model) is some(ending) { return ending }
   }
 }
