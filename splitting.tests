@@ -88,6 +88,27 @@ test "each round does what the rules say of whole paths" (chain: Chain, size: Fe
   }
 }
 
+test "each survivor is as likely as any other to be a parent" {
+  model = ladder(0.95, 1_000)
+  var chosen = [0, 0, 0]
+  for seed in 0..3_000 {
+    var population = Population.new(model, 4, random.new(seed))
+    paths = population.runs.map(run => plain_numbers(run, model))
+    by_height = List.filled_by(4, at => at).sorted_by(at => paths[at].size)
+    if paths[by_height[0]].size == paths[by_height[1]].size { continue }
+
+    _ = population.play_round(model)
+    branch = plain_numbers(population.runs[by_height[0]], model)
+    parent = by_height[1..].find_where(at => paths[at][0] == branch[0])
+      else panic("a branch has no parent")
+
+    chosen[parent] += 1
+  }
+
+  // The standard deviation of each count is about 25.
+  expect chosen.sum() > 2_500 and chosen.all(count => (count - chosen.sum() / 3).abs() <= 100)
+}
+
 // A fair mean is more than five standard errors out less than once in a million tries.
 fn is_right_on_average(model: Model<Int>, size: RunCount, repeats: Int, exact: F64) -> Bool {
   var total = 0.0, squares = 0.0
