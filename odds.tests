@@ -38,6 +38,24 @@ test "a score that's continuous" {
   expect agrees(estimate(model, 1, Options { runs: 300 }), (-20.0).exp())
 }
 
+fn toss(edit heads: List<Bool>, edit rng: random.Rng) { heads.push(rng.chance(0.5)) }
+
+fn tails(heads: [Bool]) -> Int { heads.count(is_head => not is_head) }
+
+fn lead(heads: List<Bool>) -> F64 { F64(heads.size - 3 * tails(heads)) }
+
+fn tosses_status(heads: List<Bool>) -> Status {
+  if tails(heads) > 2 { :missed } else if heads.size == 40 { :reached } else { :running }
+}
+
+test "a state that owns memory, and a deadline: at most 2 tails in 40 tosses" {
+  model = Model<List<Bool>> { start: [], step: toss, score: lead, status: tosses_status }
+  found = estimate(model, 1, Options { runs: 500 })
+  expect agrees(found, (1.0 + 40.0 + 780.0) / 2.0.powi(40))
+  expect found.examples.size == 3
+  expect found.examples.all(example => model.replay(example.numbers) == example.states)
+}
+
 test "the standard error says how far off estimates really are" {
   var squares = 0.0
   for seed in 0..200 {
