@@ -10,3 +10,12 @@
 4. Every example path reaches the event, and replays exactly from its recorded random numbers.
 5. If all runs die out, I'm told so, and I'm never given a probability of 0.
 6. The spread comes from independent repeats, and the same seed gives me the same answer.
+
+## Other rules
+- A run's score is the highest on its whole path, and not that of its last state.
+- A state that has stopped is never scored. The event beats every score, even an infinite one, and a miss adds nothing to its run's score.
+- The starting state is tested like any other. If it's at the event, the probability is 1, and if it has missed, every repeat dies out with no score.
+- Scores are tied only if they're exactly equal, and 0 equals -0.
+- No two examples have the same random numbers, so there can be fewer than were asked for. Two may still pass through the same states.
+- Asking for more repeats leaves the earlier ones as they were, and the number of examples doesn't affect the estimate.
+- Only the low 64 bits of a seed count.
