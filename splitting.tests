@@ -1,6 +1,5 @@
-import arrays
 import ./runs { numbers_of }
-import ./samples { Chain, chain_model, chain_odds, ladder, walk }
+import ./samples { Chain, Small, chain_model, chain_odds, ladder, walk }
 
 fn played(model: Model<Int>, size: RunCount, seed: u64) -> Repeat {
   var population = Population.new(model, size, random.new(seed))
@@ -123,10 +122,10 @@ fn is_right_on_average(model: Model<Int>, size: RunCount, repeats: Int, exact: F
 }
 
 test "the estimate is right on average, even with few runs and scores that tie or mislead" {
-  scores = each([0, 1, 2, 3, 3], [3, 2, 1, 0, 0], [0, 3, 0, 2, 1], [1, 1, 1, 1, 1])
+  scores: [Small; 5] = each([0, 1, 2, 3, 3], [3, 2, 1, 0, 0], [0, 3, 0, 2, 1], [1, 1, 1, 1, 1])
   chain = Chain {
     moves: [[1, 1, 2, 5], [0, 2, 3, 5], [1, 3, 4, 6], [2, 4, 7, 5], [0, 3, 7, 7]],
-    scores: arrays.map(scores, score => samples.Small(score)),
+    scores,
   }
 
   expect is_right_on_average(chain_model(chain), each(2, 3, 10), 20_000, chain_odds(chain))
