@@ -146,3 +146,65 @@ test "a start that's at the event is its own, only example" {
   expect found.summary.probability == 1.0
   expect found.examples == [Example { numbers: [], states: [4] }]
 }
+
+// In order, with neighbors that rounding, clamping or losing the sign would tie or swap.
+const awkward_scores = [
+  -F64.infinity(),
+  -1e300,
+  -5.0,
+  -1.0,
+  -5e-324,
+  0.0,
+  5e-324,
+  1.2,
+  1.2000000000000002,
+  1.9,
+  F64.max_value(),
+  F64.infinity(),
+]
+
+fn awkward_score(position: Int) -> F64 { awkward_scores[position - 1] }
+
+test "only the order of the scores matters, however close, negative or large they are" {
+  model = walk(0.4, awkward_scores.size + 1)
+  options = Options { runs: 100, repeats: 3 }
+  expect estimate(Model { ..model, score: awkward_score }, 1, options)
+    == estimate(model, 1, options)
+}
+
+fn always(_: Int, score: F64) -> F64 { score }
+
+test "a repeat that dies out reports the very score that the model gave" {
+  score = awkward_scores[each(0..awkward_scores.size)]
+  model = Model { ..walk(0.0, 5), score: always(_, score) }
+  expect estimate(model, 1, Options { runs: 2, repeats: 2 }) fails NoEstimate { repeats }
+    and repeats == [:died_out(score), :died_out(score)]
+}
+
+test "each repeat has exactly as many runs as were asked for" {
+  // Every run reaches the event in one step, with a number of its own, and so is an example.
+  runs = each(2, 3, 1_001, 70_001)
+  found = estimate(walk(1.0, 2), 1, Options { runs, repeats: 2, examples: 1 << 56 })
+  expect found.examples.size == 2 * runs
+}
+
+fn first_example(seed: i128) -> Example<Int> {
+  estimate(walk(1.0, 2), seed, Options { runs: 2, repeats: 2 }).examples[0]
+}
+
+test "each of a seed's low 64 bits counts, and no other does" (seed: u64) {
+  example = first_example(seed)
+  for bit in 0..64 { expect first_example(seed ^ (u64(1) << bit)) != example }
+  expect first_example(i128(seed) + (1 << 64)) == example
+  expect first_example(i128(seed) - (1 << 64)) == example
+}
+
+test "no two of very many repeats share a random number" {
+  repeats = 70_001
+  found = estimate(walk(1.0, 2), 1, Options { runs: 2, repeats, examples: 1 << 56 })
+  expect Set.of(found.examples.map(example => example.numbers[0])).size == 2 * repeats
+}
+
+test "the defaults are the ones that README.md gives" {
+  expect Options {} == Options { runs: 1_000, repeats: 20, examples: 3 }
+}

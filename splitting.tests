@@ -33,6 +33,36 @@ test "an estimate that's too small for an F64 doesn't become 0" {
   expect played(ladder(0.5, 1_000_000), 40, 1) == :too_small
 }
 
+// Returns a ranking of these runs, whose weight has been halved so many times.
+fn halved(times: Int, entries: [Entry]) -> Ranking {
+  var ranking = Ranking.new()
+  for entry in entries { ranking.add(entry) }
+  for _ in 0..times {
+    for entry in entries { ranking.add(Entry { ..entry, best: :missed }) }
+    _ = ranking.drop_worst()
+  }
+
+  ranking
+}
+
+test "an estimate is too small just when it's below 2.2e-308" {
+  // One round is left, and the limit is half of the weight before it.
+  model = walk(0.5, 2)
+  limit = 2.2250738585072014e-308
+  var seen = Set<Int>()
+  for seed in 0..20 {
+    var population = Population.new(model, 16, random.new(seed))
+    population.ranking = halved(1_021, population.ranking.entries())
+    hits = population.runs.count(run => plain_path(run, model).last() == 2)
+    expect population.play(model)
+      == if hits < 8 { :too_small } else { :reached(F64(hits) / 8.0 * limit) }
+
+    seen.add(hits)
+  }
+
+  expect seen.has(7) and seen.has(8) and seen.has(9)
+}
+
 // The plain view of a run: its whole path, from the start.
 fn plain_numbers(run: Run<Int>, model: Model<Int>) -> List<u64> { numbers_of(run.finish(model)) }
 
