@@ -42,10 +42,20 @@ pub fn Model.replay(self, numbers: [u64]) -> List<State> fails StoppedEarly {
     }
   }
 
+  claim succeeds == @runs_through(numbers)
+  claim if succeeds { identical(result[numbers.size], @end_of(numbers)) }
+  claim if fails StoppedEarly { steps } {
+    steps < numbers.size
+      and @runs_through(numbers[..steps])
+      and @status(@end_of(numbers[..steps])) != :running
+  }
+
   var state = copy @start
   var states: List<State> = [state]
   for steps, number in numbers {
     invariant states.size == steps + 1 and identical(states[steps], state)
+    invariant identical(state, @end_of(numbers[..steps]))
+    invariant every at in 0..steps { @status(@end_of(numbers[..at])) == :running }
 
     if @status(state) != :running { fail StoppedEarly { steps } }
     @take_step(edit state, number)
@@ -55,9 +65,21 @@ pub fn Model.replay(self, numbers: [u64]) -> List<State> fails StoppedEarly {
   states
 }
 
-// Returns the state that one step leads to, for claims.
+// The state that a step for each number leads to, from the start.
+internal spec fn Model.end_of(self, numbers: [u64]) -> State {
+  last = numbers.last() else return @start
+  @after(@end_of(numbers[..numbers.size - 1]), last)
+}
+
+// Whether each of those steps is from a state that's still running.
+internal spec fn Model.runs_through(self, numbers: [u64]) -> Bool {
+  every steps in 0..numbers.size { @status(@end_of(numbers[..steps])) == :running }
+}
+
+// Returns the state that one step leads to, for claims. It doesn't call `take_step`, so that they
+// check that too.
 fn Model.after(self, state: State, number: u64) -> State {
-  var next = copy state
-  @take_step(edit next, number)
+  var next = copy state, rng = random.new(number)
+  @step(edit next, edit rng)
   next
 }
