@@ -5,6 +5,7 @@
 // checkpoint, which moves forward as branches need it. So a long path takes no more memory than a
 // short one, and the search takes each step at most twice.
 import random
+import ./courses { Course, Steps, generator, progress_of, scores_nan }
 import ./models { Model }
 import ./rankings { Progress, Score }
 
@@ -28,17 +29,43 @@ pub type Run<State: Owned + Copy> {
 }
 
 pub fn Run.new(take start: State, seed: u64) -> Run<State> {
+  claim result.course() == Course { shared: [], seed } and result.position() == 0
+
   Run { checkpoint: start, inherited: [], own: Leg { seed }, numbers: random.new(seed) }
 }
 
 // Plays the run to its end, and returns the best progress that it makes.
 pub fn Run.best(self, model: Model<State>) -> Progress {
+  claim if succeeds and @is_on_course(model) and @is_at_record(model) {
+    @course().has_best(model, result)
+  }
+
   var state = copy @checkpoint, numbers = copy @numbers, best = Progress.missed
+  spec course = @course()
+  spec var steps = @position()
+  spec is_sound = @is_on_course(model) and @is_at_record(model)
   loop {
+    invariant steps >= @position()
+    invariant if is_sound {
+      identical(state, course.state(model, steps))
+        and identical(numbers, generator(course.seed, steps - course.shared.size))
+    }
+
+    invariant if steps == @position() { best is :missed }
+    invariant if is_sound and steps > @position() { course.stays_within(model, best, steps) }
+    invariant if is_sound and steps > @position() {
+      any at in 0..steps { course.progress(model, at) == best }
+    }
+
     now = progress(model, state)
     if best.is_behind(now) { best = now }
-    if now is not :scored(_) { return best }
+    if now is not :scored(_) {
+      prove if is_sound { course.ends_with_best(model, best, Steps { count: steps }) }
+      return best
+    }
+
     model.take_step(edit state, numbers.next())
+    spec steps += 1
   }
 }
 
@@ -71,10 +98,20 @@ pub fn Run.finish(take self, model: Model<State>) -> List<Leg> {
 
 // Returns the random number of each step of a path.
 pub fn numbers_of(legs: [Leg]) -> List<u64> {
+  claim result == numbers_in(legs)
+
   var numbers = List<u64>()
-  for leg in legs {
+  for at, leg in legs {
+    invariant numbers == numbers_in(legs[..at])
+
     var rng = random.new(leg.seed)
-    for _ in 0..leg.steps { numbers.push(rng.next()) }
+    spec course = Course { shared: numbers_in(legs[..at]), seed: leg.seed }
+    for steps in 0..leg.steps {
+      invariant identical(rng, generator(leg.seed, steps))
+      invariant numbers == course.numbers(course.shared.size + steps)
+
+      numbers.push(rng.next())
+    }
   }
 
   numbers
@@ -90,7 +127,35 @@ fn Run.legs(self) -> List<Leg> {
   if @own.steps == 0 { @inherited } else { @inherited + [@own] }
 }
 
+// The run's whole path, which stays the same as its checkpoint moves.
+pub spec fn Run.course(self) -> Course {
+  Course { shared: numbers_in(@inherited), seed: @own.seed }
+}
+
+// The number of steps from the start to the checkpoint.
+pub spec fn Run.position(self) -> Int { numbers_in(@inherited).size + @own.steps }
+
+// Whether its legs replay to its checkpoint, and its generator goes on from there.
+pub spec fn Run.is_on_course(self, model: Model<State>) -> Bool {
+  identical(@checkpoint, @course().state(model, @position()))
+    and identical(@numbers, generator(@own.seed, @own.steps))
+}
+
+// Whether no state before the checkpoint is better than it, as in a new run or a new branch.
+pub spec fn Run.is_at_record(self, model: Model<State>) -> Bool {
+  @course().stays_within(model, @course().progress(model, @position()), @position())
+}
+
+pub spec fn numbers_in(legs: [Leg]) -> [u64] {
+  last = legs.last() else return []
+  shared = numbers_in(legs[..legs.size - 1])
+  Course { shared, seed: last.seed }.numbers(shared.size + last.steps)
+}
+
 fn progress<State: Owned + Copy>(model: Model<State>, state: State) -> Progress {
+  claim fails == scores_nan(model, state)
+  claim if succeeds { identical(result, progress_of(model, state)) }
+
   match model.status(state) {
     :running => :scored(Score.of(model.score(state)) else fail ScoreIsNan {})
     :reached => :reached

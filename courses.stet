@@ -1,0 +1,95 @@
+// The whole path of a run, which the claims talk about and the code never stores. It's defined by
+// replaying the user's model from the start, and shares no code with the search.
+import random
+import ./models { Model }
+import ./rankings { Progress, Score }
+
+// How far a state has got, by the user's own status and score. A NaN is no progress at all.
+pub spec fn progress_of<State: Owned + Copy>(model: Model<State>, state: State) -> Progress {
+  if model.status(state) == :reached { return :reached }
+  if model.status(state) == :missed or model.score(state).is_nan() { return :missed }
+  :scored(Score(model.score(state)))
+}
+
+pub spec fn scores_nan<State: Owned + Copy>(model: Model<State>, state: State) -> Bool {
+  model.status(state) == :running and model.score(state).is_nan()
+}
+
+// A run's random numbers: those that it shares with its parent, and then all of a seed's.
+pub spec data Course { shared: List<u64>, seed: u64 }
+
+// A number of steps, which has no limit as an Int would.
+pub spec data Steps { count: Int }
+
+// The numbers of its first steps.
+pub spec fn Course.numbers(self, steps: Int) -> [u64] {
+  claim result.size == max(steps, 0)
+  claim every at in 0..steps { result[at] == @number(at) }
+
+  if steps <= 0 { [] } else { @numbers(steps - 1) + [@number(steps - 1)] }
+}
+
+pub spec fn Course.number(self, at: Int) -> u64 {
+  @shared.get(at) else next_number(generator(@seed, at - @shared.size))
+}
+
+pub spec fn Course.state<State: Owned + Copy>(self, model: Model<State>, steps: Int) -> State {
+  model.end_of(@numbers(steps))
+}
+
+pub spec fn Course.progress<State: Owned + Copy>(
+  self,
+  model: Model<State>,
+  steps: Int,
+) -> Progress {
+  progress_of(model, @state(model, steps))
+}
+
+// Whether each state before this many steps is still running, with a score not beyond the level.
+pub spec fn Course.stays_within<State: Owned + Copy>(
+  self,
+  model: Model<State>,
+  level: Progress,
+  steps: Int,
+) -> Bool {
+  every at in 0..steps {
+    @progress(model, at) is :scored(_) and not level.is_behind(@progress(model, at))
+  }
+}
+
+// Whether the run stops, and this is the best progress on its way from the start to there.
+pub spec fn Course.has_best<State: Owned + Copy>(
+  self,
+  model: Model<State>,
+  best: Progress,
+) -> Bool {
+  any end: Steps { @ends_with_best(model, best, end) }
+}
+
+pub spec fn Course.ends_with_best<State: Owned + Copy>(
+  self,
+  model: Model<State>,
+  best: Progress,
+  end: Steps,
+) -> Bool {
+  model.status(@state(model, end.count)) != :running
+    and @stays_within(model, best, end.count)
+    and not best.is_behind(@progress(model, end.count))
+    and any at in 0..end.count + 1 { @progress(model, at) == best }
+}
+
+// A seed's generator, once it has given some numbers.
+pub spec fn generator(seed: u64, draws: Int) -> random.Rng {
+  if draws <= 0 { random.new(seed) } else { after_draw(generator(seed, draws - 1)) }
+}
+
+fn next_number(rng: random.Rng) -> u64 {
+  var next = copy rng
+  next.next()
+}
+
+fn after_draw(rng: random.Rng) -> random.Rng {
+  var next = copy rng
+  _ = next.next()
+  next
+}
