@@ -57,6 +57,26 @@ pub spec fn Course.stays_within<State: Owned + Copy>(
   }
 }
 
+// Whether the run gets beyond the level at this step, and not before.
+pub spec fn Course.first_beats<State: Owned + Copy>(
+  self,
+  model: Model<State>,
+  level: Progress,
+  steps: Int,
+) -> Bool {
+  @stays_within(model, level, steps) and level.is_behind(@progress(model, steps))
+}
+
+// Whether it shares its parent's numbers up to the parent's first state beyond the level.
+pub spec fn Course.branches_from<State: Owned + Copy>(
+  self,
+  parent: Course,
+  model: Model<State>,
+  level: Progress,
+) -> Bool {
+  @shared == parent.numbers(@shared.size) and parent.first_beats(model, level, @shared.size)
+}
+
 // Whether the run stops, and this is the best progress on its way from the start to there.
 pub spec fn Course.has_best<State: Owned + Copy>(
   self,
@@ -76,6 +96,10 @@ pub spec fn Course.ends_with_best<State: Owned + Copy>(
     and @stays_within(model, best, end.count)
     and not best.is_behind(@progress(model, end.count))
     and any at in 0..end.count + 1 { @progress(model, at) == best }
+}
+
+pub proof fn earlier_numbers_stay(course: Course, steps: Int) {
+  claim every at in 0..steps + 1 { course.numbers(steps)[..at] == course.numbers(at) }
 }
 
 // A seed's generator, once it has given some numbers.

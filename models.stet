@@ -76,6 +76,10 @@ internal spec fn Model.runs_through(self, numbers: [u64]) -> Bool {
   every steps in 0..numbers.size { @status(@end_of(numbers[..steps])) == :running }
 }
 
+internal spec fn Model.leads_to_event(self, numbers: [u64]) -> Bool {
+  @runs_through(numbers) and @status(@end_of(numbers)) == :reached
+}
+
 // Returns the state that one step leads to, for claims. It doesn't call `take_step`, so that they
 // check that too.
 fn Model.after(self, state: State, number: u64) -> State {

@@ -5,7 +5,7 @@
 // checkpoint, which moves forward as branches need it. So a long path takes no more memory than a
 // short one, and the search takes each step at most twice.
 import random
-import ./courses { Course, Steps, generator, progress_of, scores_nan }
+import ./courses { Course, Steps, earlier_numbers_stay, generator, progress_of, scores_nan }
 import ./models { Model }
 import ./rankings { Progress, Score }
 
@@ -75,9 +75,23 @@ pub fn Run.best(self, model: Model<State>) -> Progress {
 //
 // Branching any later, such as from the best state, would make the estimate too high.
 pub fn Run.branch(edit self, model: Model<State>, level: Progress, seed: u64) -> Run<State> {
+  spec course = (old self).course()
+  spec is_sound = (old self).can_branch(model, level)
+
   claim if succeeds { level.is_behind(progress(model, result.checkpoint)) }
+  claim @course() == course
+  claim if succeeds and is_sound {
+    result.course().branches_from(course, model, level) and result.course().seed == seed
+  }
+
+  claim if succeeds and is_sound {
+    @can_branch(model, level) and result.can_branch(model, level) and result.is_at_record(model)
+  }
 
   loop {
+    invariant @course() == course
+    invariant if is_sound { @can_branch(model, level) }
+
     now = progress(model, @checkpoint)
     if level.is_behind(now) { break }
     if now is not :scored(_) {
@@ -87,12 +101,28 @@ pub fn Run.branch(edit self, model: Model<State>, level: Progress, seed: u64) ->
     @advance(model)
   }
 
-  Run { ..Run.new(@checkpoint, seed), inherited: @legs() }
+  child = Run { ..Run.new(@checkpoint, seed), inherited: @legs() }
+  prove child.position() == @position()
+  prove every at in 0..@position() + 1 { child.course().numbers(at) == course.numbers(at) }
+  prove if is_sound { child.course().first_beats(model, level, @position()) }
+  child
 }
 
 // Returns the legs of the run's whole path.
 pub fn Run.finish(take self, model: Model<State>) -> List<Leg> {
-  while model.status(@checkpoint) == :running { @advance(model) }
+  spec course = (old self).course()
+  spec has_reached = (old self).can_branch(model, :reached) and course.has_best(model, :reached)
+
+  claim if has_reached { model.leads_to_event(numbers_in(result)) }
+
+  while model.status(@checkpoint) == :running {
+    invariant @course() == course
+    invariant if has_reached { @can_branch(model, :reached) }
+
+    @advance(model)
+  }
+
+  proof earlier_numbers_stay(course, @position())
   @legs()
 }
 
@@ -118,12 +148,17 @@ pub fn numbers_of(legs: [Leg]) -> List<u64> {
 }
 
 fn Run.advance(edit self, model: Model<State>) {
+  claim @course() == (old self).course() and @position() == (old self).position() + 1
+  claim if (old self).is_on_course(model) { @is_on_course(model) }
+
   model.take_step(edit @checkpoint, @numbers.next())
   @own.steps += 1
 }
 
 // An empty leg is left out, so that two runs with the same path have the same legs.
 fn Run.legs(self) -> List<Leg> {
+  claim numbers_in(result) == @course().numbers(@position())
+
   if @own.steps == 0 { @inherited } else { @inherited + [@own] }
 }
 
@@ -139,6 +174,11 @@ pub spec fn Run.position(self) -> Int { numbers_in(@inherited).size + @own.steps
 pub spec fn Run.is_on_course(self, model: Model<State>) -> Bool {
   identical(@checkpoint, @course().state(model, @position()))
     and identical(@numbers, generator(@own.seed, @own.steps))
+}
+
+// Whether the checkpoint hasn't gone past the run's first state beyond the level.
+pub spec fn Run.can_branch(self, model: Model<State>, level: Progress) -> Bool {
+  @is_on_course(model) and @course().stays_within(model, level, @position())
 }
 
 // Whether no state before the checkpoint is better than it, as in a new run or a new branch.
