@@ -111,7 +111,7 @@ pub fn Run.branch(edit self, model: Model<State>, level: Progress, seed: u64) ->
 // Returns the legs of the run's whole path.
 pub fn Run.finish(take self, model: Model<State>) -> List<Leg> {
   spec course = (old self).course()
-  spec has_reached = (old self).can_branch(model, :reached) and course.has_best(model, :reached)
+  spec has_reached = (old self).has_reached(model)
 
   claim if has_reached { model.leads_to_event(numbers_in(result)) }
 
@@ -179,6 +179,10 @@ pub spec fn Run.is_on_course(self, model: Model<State>) -> Bool {
 // Whether the checkpoint hasn't gone past the run's first state beyond the level.
 pub spec fn Run.can_branch(self, model: Model<State>, level: Progress) -> Bool {
   @is_on_course(model) and @course().stays_within(model, level, @position())
+}
+
+pub spec fn Run.has_reached(self, model: Model<State>) -> Bool {
+  @can_branch(model, :reached) and @course().has_best(model, :reached)
 }
 
 // Whether no state before the checkpoint is better than it, as in a new run or a new branch.

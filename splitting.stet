@@ -1,10 +1,14 @@
 // One repeat of adaptive multilevel splitting. Bréhier, Gazeau, Goudenège, Lelièvre and Rousset
 // (2016) show that its estimate is unbiased for any score and any number of runs, given the
 // handling of ties, branches and dying out that's used here.
+
+part proofs/splitting
+
 import random
+import ./courses { Course, Steps }
 import ./models { Model }
-import ./rankings { Entry, Ranking }
-import ./runs { Leg, Run }
+import ./rankings { Entry, Progress, Ranking }
+import ./runs { Leg, Run, numbers_in }
 
 // A dropped run needs another to branch from.
 pub type RunCount = Size where it >= 2
@@ -31,9 +35,15 @@ pub fn Population.new(
   take rng: random.Rng,
 ) -> Population<State> {
   claim if succeeds { result.is_ready() and result.ranking.weight == 1.0 }
+  claim if succeeds { result.runs.size == size and result.is_sound(model) }
 
   var population = Population<State> { runs: [], ranking: Ranking.new(), rng }
   for at in 0..size {
+    invariant population.runs.size == at
+    invariant ranks_each_once(population.ranking.entries(), at)
+    invariant are_true_scores(population.ranking.entries(), population.runs, model)
+    invariant every run in population.runs { run.is_on_course(model) and run.position() == 0 }
+
     run = Run.new(model.start, population.rng.next())
     population.ranking.add(Entry { run: at, best: run.best(model) })
     population.runs.push(run)
@@ -46,9 +56,15 @@ pub fn Population.new(
 pub fn Population.play(edit self, model: Model<State>) -> Repeat {
   proved require @is_ready()
 
+  spec was_sound = (old self).is_sound(model)
+
   claim if succeeds { @has_ended_as(result) }
+  claim if succeeds and was_sound { @paths_agree_with(model, result) }
+  claim if succeeds { @runs.size == old @runs.size }
 
   loop {
+    invariant if was_sound { @is_sound(model) }
+
     if @play_round(model) is some(ending) { return ending }
   }
 }
@@ -58,6 +74,7 @@ fn Population.play_round(edit self, model: Model<State>) -> Repeat? {
   proved require @is_ready()
 
   spec before = (old @ranking).entries()
+  spec was_sound = (old self).is_sound(model)
   spec all_reached = every entry in before { entry.best is :reached }
   spec all_tied = every entry in before { entry.best == (old @ranking).worst() }
 
@@ -68,7 +85,23 @@ fn Population.play_round(edit self, model: Model<State>) -> Repeat? {
 
   claim if succeeds and result is some(ending) { @has_ended_as(ending) }
   claim if succeeds and all_reached { identical(@ranking.weight, old @ranking.weight) }
-  claim if succeeds and result is none { @is_ready() and @runs.size == old @runs.size }
+  claim if succeeds and result is none { @is_ready() }
+  claim if succeeds { @runs.size == old @runs.size }
+  claim if succeeds and was_sound and result is some(ending) { @paths_agree_with(model, ending) }
+  claim if succeeds and was_sound and result is none { @is_sound(model) }
+
+  // Each run that was tied for the worst is now a branch from a better one, and the rest are as
+  // they were.
+  claim if succeeds and was_sound and result is none {
+    spec worst = (old @ranking).worst()
+    every entry in before {
+      if entry.best == worst {
+        has_parent(@runs[entry.run], before, old @runs, model, worst)
+      } else {
+        @runs[entry.run].course() == (old @runs)[entry.run].course()
+      }
+    }
+  }
 
   // The weight goes by how many runs were really tied, and not by one for each round.
   claim if succeeds and result is none {
@@ -77,31 +110,106 @@ fn Population.play_round(edit self, model: Model<State>) -> Repeat? {
   }
 
   level = @ranking.worst()
+  proof if was_sound and all_tied { tied_entries_are_tied_paths(self, model, level) }
+  proof if was_sound { level_can_rise(@runs, model, level, :reached) }
   if level is :reached { return :reached(@ranking.weight) }
 
   dropped = @ranking.drop_worst()
-  survivors = @ranking.entries()
-  if survivors.is_empty() {
+  spec survivors = @ranking.entries()
+  proof if was_sound { dropping_loses_nothing(old self, model, survivors, dropped) }
+
+  if @ranking.entries().is_empty() {
     return :died_out(if level is :scored(score) { score } else { none })
   }
 
   if @ranking.weight < F64.smallest_normal() { return :too_small }
 
+  @refill(model, level, dropped)
+  proof if was_sound { level_can_rise(@runs, model, level, @ranking.worst()) }
+
+  prove every entry in dropped {
+    if was_sound {
+      has_parent(@runs[entry.run], before, old @runs, model, level)
+    }
+  } by {
+    more_parents(@runs[entry.run], survivors, before, old @runs, model, level)
+  }
+
+  none
+}
+
+// Puts a branch from a survivor in the place of each run that was dropped at this level.
+fn Population.refill(edit self, model: Model<State>, level: Progress, dropped: [Entry]) {
+  spec parents = (old @ranking).entries()
+  spec was_sound = ranks_each_once(parents + dropped, old @runs.size)
+    and are_true_scores(parents, old @runs, model)
+    and (every parent in parents { level.is_behind(parent.best) })
+    and every run in old @runs { run.can_branch(model, level) }
+
+  claim if succeeds { @ranking.entries().size == parents.size + dropped.size }
+  claim @runs.size == old @runs.size and identical(@ranking.weight, old @ranking.weight)
+  claim if succeeds and was_sound { ranks_each_once(@ranking.entries(), @runs.size) }
+  claim if succeeds and was_sound { are_true_scores(@ranking.entries(), @runs, model) }
+  claim if succeeds and was_sound {
+    every run in @runs { run.can_branch(model, level) }
+  }
+
+  claim if succeeds and was_sound {
+    every entry in @ranking.entries() { level.is_behind(entry.best) }
+  }
+
+  claim if succeeds and was_sound { keeps_courses(parents, old @runs, @runs) }
+  claim if succeeds and was_sound {
+    every entry in dropped {
+      has_parent(@runs[entry.run], parents, old @runs, model, level)
+    }
+  }
+
   // No branch is ranked until all are made, so that only a survivor can be a parent.
+  survivors = @ranking.entries()
   var branches = List<Entry>()
-  for entry in dropped {
+  for done, entry in dropped {
+    invariant branches.size == done and every at in 0..done { branches[at].run == dropped[at].run }
+    invariant if was_sound { keeps_courses(parents, old @runs, @runs) }
+    invariant if was_sound {
+      every run in @runs { run.can_branch(model, level) }
+    }
+
+    invariant if was_sound { are_true_scores(branches, @runs, model) }
+    invariant if was_sound {
+      every branch in branches { level.is_behind(branch.best) }
+    }
+
+    invariant if was_sound {
+      every at in 0..done {
+        has_parent(@runs[dropped[at].run], parents, old @runs, model, level)
+      }
+    }
+
     parent = survivors[@rng.below(survivors.size)].run
     branch = @runs[parent].branch(model, level, @rng.next())
     branches.push(Entry { run: entry.run, best: branch.best(model) })
     @runs[entry.run] = branch
   }
 
-  for branch in branches { @ranking.add(branch) }
-  none
+  for done, branch in branches {
+    invariant is_permutation(@ranking.entries(), parents + branches[..done])
+
+    @ranking.add(branch)
+  }
+
+  proof permutation_distinct(@ranking.entries(), parents + branches, entry => entry.run)
+  proof permutation_has_same_items(@ranking.entries(), parents + branches)
 }
 
 // Returns the paths of the runs, without copies, until it has as many as are wanted.
 pub fn Population.paths(self, model: Model<State>, wanted: Size) -> List<List<Leg>> {
+  claim if every run in @runs { run.has_reached(model) } {
+    every legs in result { model.leads_to_event(numbers_in(legs)) }
+  }
+
+  claim result.is_empty() == (wanted == 0 or @runs.is_empty())
+
   var paths = Set<List<Leg>>()
   for run in @runs {
     if paths.size == wanted { break }
@@ -124,4 +232,63 @@ spec fn Population.has_ended_as(self, ending: Repeat) -> Bool {
 // Holds between rounds: there are as many runs ranked as there were at the start.
 pub spec fn Population.is_ready(self) -> Bool {
   @ranking.entries().size == @runs.size and @runs.size >= 2 and @ranking.weight > 0.0
+}
+
+// Holds between rounds: the ranking tells the truth about the runs' whole paths.
+pub spec fn Population.is_sound(self, model: Model<State>) -> Bool {
+  @is_ready()
+    and ranks_each_once(@ranking.entries(), @runs.size)
+    and are_true_scores(@ranking.entries(), @runs, model)
+    and every run in @runs { run.can_branch(model, @ranking.worst()) }
+}
+
+// What an ending says about the runs' whole paths.
+pub spec fn Population.paths_agree_with(self, model: Model<State>, ending: Repeat) -> Bool {
+  match ending {
+    :reached(_) => every run in @runs { run.has_reached(model) }
+    :died_out(some(score)) => not score.is_nan()
+      and every run in @runs { run.course().has_best(model, :scored(score)) }
+    :died_out(none) => model.status(model.start) == :missed
+    :too_small => true
+  }
+}
+
+spec fn ranks_each_once(entries: [Entry], runs: Int) -> Bool {
+  entries.size == runs
+    and entries.all_distinct(entry => entry.run)
+    and every entry in entries { entry.run < runs }
+}
+
+spec fn are_true_scores<State: Owned + Copy>(
+  entries: [Entry],
+  runs: [Run<State>],
+  model: Model<State>,
+) -> Bool {
+  every entry in entries {
+    entry.run < runs.size and runs[entry.run].course().has_best(model, entry.best)
+  }
+}
+
+spec fn keeps_courses<State: Owned + Copy>(
+  entries: [Entry],
+  before: [Run<State>],
+  after: [Run<State>],
+) -> Bool {
+  before.size == after.size and every entry in entries {
+    entry.run < before.size and after[entry.run].course() == before[entry.run].course()
+  }
+}
+
+spec fn has_parent<State: Owned + Copy>(
+  run: Run<State>,
+  parents: [Entry],
+  runs: [Run<State>],
+  model: Model<State>,
+  level: Progress,
+) -> Bool {
+  any parent in parents {
+    level.is_behind(parent.best)
+      and parent.run < runs.size
+      and run.course().branches_from(runs[parent.run].course(), model, level)
+  }
 }
