@@ -8,7 +8,7 @@ import random
 import ./examples
 import ./models
 import ./runs { Leg }
-import ./splitting { Population }
+import ./splitting { Population, RunCount }
 import ./summaries
 
 pub type Model<State: Owned + Copy> = models.Model<State>
@@ -46,10 +46,18 @@ pub fn estimate<State: Owned + Copy>(
     every example in result.examples { example.is_path_to_event(model) }
   }
 
-  outcomes = parallel.filled_by(options.repeats, index => {
-    play_repeat(model, options, random.stream(seed, index))
-  })
+  // What's reported, with or without an estimate, is how the repeats really ended.
+  claim if succeeds {
+    were_played(result.summary.repeats, model, seed, options.runs)
+  }
 
+  claim if fails NoEstimate { repeats } {
+    repeats.size == options.repeats
+      and were_played(repeats, model, seed, options.runs)
+      and every repeat in repeats { repeat is not :reached(_) }
+  }
+
+  outcomes = play_repeats(model, seed, options)
   summary = summaries.summarize(outcomes.map(outcome => outcome.repeat))
   paths = examples.take_turns(outcomes.map(outcome => outcome.paths), options.examples)
   Estimate { summary, examples: paths.map(legs => examples.play_back(model, legs)) }
@@ -58,13 +66,68 @@ pub fn estimate<State: Owned + Copy>(
 // All that's kept of a repeat once its runs are gone.
 type Outcome { repeat: Repeat, paths: List<List<Leg>> }
 
+fn play_repeats<State: Owned + Copy>(
+  model: Model<State>,
+  seed: i128,
+  options: Options,
+) -> List<Outcome> {
+  claim if succeeds { result.size == options.repeats }
+  claim if succeeds {
+    every index, outcome in result {
+      ends_as(outcome.repeat, model, options.runs, random.stream(seed, index))
+    }
+  }
+
+  // A proof can't follow a parallel pass that may fail, so the failure is passed on afterward.
+  played = parallel.filled_by(options.repeats, index => {
+    some(play_repeat(model, options, random.stream(seed, index))) catch ScoreIsNan {} { none }
+  })
+
+  var outcomes = List<Outcome>()
+  for outcome in take played { outcomes.push(outcome else fail ScoreIsNan {}) }
+  outcomes
+}
+
 fn play_repeat<State: Owned + Copy>(
   model: Model<State>,
   options: Options,
   take rng: random.Rng,
 ) -> Outcome {
+  claim if succeeds { ends_as(result.repeat, model, options.runs, old rng) }
+
   var population = Population.new(model, options.runs, rng)
   repeat = population.play(model)
   wanted = if repeat is :reached(_) { options.examples } else { 0 }
   Outcome { repeat, paths: population.paths(model, wanted) }
+}
+
+// Whether these are the endings of repeats of this size, each with its own stream of the seed.
+spec fn were_played<State: Owned + Copy>(
+  repeats: [Repeat],
+  model: Model<State>,
+  seed: i128,
+  size: RunCount,
+) -> Bool {
+  every index, repeat in repeats { ends_as(repeat, model, size, random.stream(seed, index)) }
+}
+
+spec fn ends_as<State: Owned + Copy>(
+  repeat: Repeat,
+  model: Model<State>,
+  size: RunCount,
+  rng: random.Rng,
+) -> Bool {
+  opaque
+  ending_of(model, size, rng) returns ending and identical(ending, repeat)
+}
+
+// How a repeat ends, for claims. `play_repeat` doesn't call it, so that they check what that passes
+// on.
+fn ending_of<State: Owned + Copy>(
+  model: Model<State>,
+  size: RunCount,
+  take rng: random.Rng,
+) -> Repeat {
+  var population = Population.new(model, size, rng)
+  population.play(model)
 }

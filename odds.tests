@@ -98,6 +98,12 @@ test "a score of NaN is refused, even far into the search" {
   expect estimate(Model { ..ladder(0.5, 30), score: nan_near_the_top }, 1) fails ScoreIsNan {}
 }
 
+test "a score of NaN is refused, even if only a few repeats meet it" {
+  model = Model { ..walk(0.99, 27), start: 26, score: nan_near_the_top }
+  expect estimate(model, 1, Options { runs: 2, repeats: 2 }) succeeds
+  expect estimate(model, 1, Options { runs: 2, repeats: 500 }) fails ScoreIsNan {}
+}
+
 test "an example replays by hand from its numbers, and reaches the event" (seed: u64) {
   found = estimate(walk(0.4, 12), seed, Options { runs: 60, repeats: 2, examples: 5 })
   expect found.examples.size == 5

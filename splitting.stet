@@ -219,19 +219,22 @@ pub fn Population.paths(self, model: Model<State>, wanted: Size) -> List<List<Le
   paths.keys()
 }
 
+// The limit is written out, so that it doesn't come from the code that it judges.
 spec fn Population.has_ended_as(self, ending: Repeat) -> Bool {
   match ending {
-    :reached(estimate) => estimate > 0.0
+    :reached(estimate) => 2.2250738585072014e-308 <= estimate <= 1.0
       and estimate == @ranking.weight
       and every entry in @ranking.entries() { entry.best is :reached }
     :died_out(_) => @ranking.entries().is_empty()
-    :too_small => @ranking.weight < F64.smallest_normal()
+    :too_small => @ranking.weight < 2.2250738585072014e-308
   }
 }
 
 // Holds between rounds: there are as many runs ranked as there were at the start.
 pub spec fn Population.is_ready(self) -> Bool {
-  @ranking.entries().size == @runs.size and @runs.size >= 2 and @ranking.weight > 0.0
+  @ranking.entries().size == @runs.size
+    and @runs.size >= 2
+    and @ranking.weight >= F64.smallest_normal()
 }
 
 // Holds between rounds: the ranking tells the truth about the runs' whole paths.

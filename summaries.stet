@@ -29,6 +29,7 @@ pub fn summarize(take repeats: List<Repeat>) -> Summary fails NoEstimate {
 
   claim fails == every repeat in old repeats { repeat is not :reached(_) }
   claim if succeeds { identical(result.repeats, old repeats) }
+  claim if fails NoEstimate { repeats: reported } { identical(reported, old repeats) }
 
   if not repeats.any(repeat => repeat is :reached(_)) { fail NoEstimate { repeats } }
 
