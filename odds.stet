@@ -7,7 +7,7 @@ import parallel
 import random
 import ./examples
 import ./models
-import ./runs { Leg }
+import ./runs { Leg, numbers_in }
 import ./splitting { Population, RunCount }
 import ./summaries
 
@@ -46,6 +46,13 @@ pub fn estimate<State: Owned + Copy>(
     every example in result.examples { example.is_path_to_event(model) }
   }
 
+  claim if succeeds {
+    min(options.examples, 1) <= result.examples.size <= options.examples
+  }
+
+  // The search's own records are right, before they're checked.
+  claim before examples.play_back(_, legs) { model.leads_to_event(numbers_in(legs)) }
+
   // What's reported, with or without an estimate, is how the repeats really ended.
   claim if succeeds {
     were_played(result.summary.repeats, model, seed, options.runs)
@@ -66,6 +73,11 @@ pub fn estimate<State: Owned + Copy>(
 // All that's kept of a repeat once its runs are gone.
 type Outcome { repeat: Repeat, paths: List<List<Leg>> }
 
+spec fn Outcome.has_examples<State: Owned + Copy>(self, model: Model<State>, wanted: Size) -> Bool {
+  @paths.is_empty() == (wanted == 0 or @repeat is not :reached(_))
+    and every legs in @paths { model.leads_to_event(numbers_in(legs)) }
+}
+
 fn play_repeats<State: Owned + Copy>(
   model: Model<State>,
   seed: i128,
@@ -76,6 +88,10 @@ fn play_repeats<State: Owned + Copy>(
     every index, outcome in result {
       ends_as(outcome.repeat, model, options.runs, random.stream(seed, index))
     }
+  }
+
+  claim if succeeds {
+    every outcome in result { outcome.has_examples(model, options.examples) }
   }
 
   // A proof can't follow a parallel pass that may fail, so the failure is passed on afterward.
@@ -94,6 +110,7 @@ fn play_repeat<State: Owned + Copy>(
   take rng: random.Rng,
 ) -> Outcome {
   claim if succeeds { ends_as(result.repeat, model, options.runs, old rng) }
+  claim if succeeds { result.has_examples(model, options.examples) }
 
   var population = Population.new(model, options.runs, rng)
   repeat = population.play(model)
