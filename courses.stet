@@ -15,6 +15,10 @@ pub spec fn scores_nan<State: Owned + Copy>(model: Model<State>, state: State) -
   model.status(state) == :running and model.score(state).is_nan()
 }
 
+pub spec fn can_score_nan<State: Owned + Copy>(model: Model<State>) -> Bool {
+  any state: State { scores_nan(model, state) }
+}
+
 // A run's random numbers: those that it shares with its parent, and then all of a seed's.
 pub spec data Course { shared: List<u64>, seed: u64 }
 

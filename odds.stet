@@ -5,6 +5,7 @@ pub module
 
 import parallel
 import random
+import ./courses { can_score_nan }
 import ./examples
 import ./models
 import ./runs { Leg, numbers_in }
@@ -64,6 +65,8 @@ pub fn estimate<State: Owned + Copy>(
       and every repeat in repeats { repeat is not :reached(_) }
   }
 
+  claim if fails ScoreIsNan {} { can_score_nan(model) }
+
   outcomes = play_repeats(model, seed, options)
   summary = summaries.summarize(outcomes.map(outcome => outcome.repeat))
   paths = examples.take_turns(outcomes.map(outcome => outcome.paths), options.examples)
@@ -83,6 +86,7 @@ fn play_repeats<State: Owned + Copy>(
   seed: i128,
   options: Options,
 ) -> List<Outcome> {
+  claim if fails { can_score_nan(model) }
   claim if succeeds { result.size == options.repeats }
   claim if succeeds {
     every index, outcome in result {
@@ -109,6 +113,7 @@ fn play_repeat<State: Owned + Copy>(
   options: Options,
   take rng: random.Rng,
 ) -> Outcome {
+  claim if fails { can_score_nan(model) }
   claim if succeeds { ends_as(result.repeat, model, options.runs, old rng) }
   claim if succeeds { result.has_examples(model, options.examples) }
 

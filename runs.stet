@@ -5,7 +5,9 @@
 // checkpoint, which moves forward as branches need it. So a long path takes no more memory than a
 // short one, and the search takes each step at most twice.
 import random
-import ./courses { Course, Steps, earlier_numbers_stay, generator, progress_of, scores_nan }
+import ./courses {
+  Course, Steps, can_score_nan, earlier_numbers_stay, generator, progress_of, scores_nan,
+}
 import ./models { Model }
 import ./rankings { Progress, Score }
 
@@ -36,6 +38,7 @@ pub fn Run.new(take start: State, seed: u64) -> Run<State> {
 
 // Plays the run to its end, and returns the best progress that it makes.
 pub fn Run.best(self, model: Model<State>) -> Progress {
+  claim if fails { can_score_nan(model) }
   claim if succeeds and @is_on_course(model) and @is_at_record(model) {
     @course().has_best(model, result)
   }
@@ -78,6 +81,7 @@ pub fn Run.branch(edit self, model: Model<State>, level: Progress, seed: u64) ->
   spec course = (old self).course()
   spec is_sound = (old self).can_branch(model, level)
 
+  claim if fails { can_score_nan(model) }
   claim if succeeds { level.is_behind(progress(model, result.checkpoint)) }
   claim @course() == course
   claim if succeeds and is_sound {

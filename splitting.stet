@@ -5,7 +5,7 @@
 part proofs/splitting
 
 import random
-import ./courses { Course, Steps }
+import ./courses { Course, Steps, can_score_nan }
 import ./models { Model }
 import ./rankings { Entry, Progress, Ranking }
 import ./runs { Leg, Run, numbers_in }
@@ -34,6 +34,7 @@ pub fn Population.new(
   size: RunCount,
   take rng: random.Rng,
 ) -> Population<State> {
+  claim if fails { can_score_nan(model) }
   claim if succeeds { result.is_ready() and result.ranking.weight == 1.0 }
   claim if succeeds { result.runs.size == size and result.is_sound(model) }
 
@@ -58,6 +59,7 @@ pub fn Population.play(edit self, model: Model<State>) -> Repeat {
 
   spec was_sound = (old self).is_sound(model)
 
+  claim if fails { can_score_nan(model) }
   claim if succeeds { @has_ended_as(result) }
   claim if succeeds and was_sound { @paths_agree_with(model, result) }
   claim if succeeds { @runs.size == old @runs.size }
@@ -78,6 +80,7 @@ fn Population.play_round(edit self, model: Model<State>) -> Repeat? {
   spec all_reached = every entry in before { entry.best is :reached }
   spec all_tied = every entry in before { entry.best == (old @ranking).worst() }
 
+  claim if fails { can_score_nan(model) }
   claim if succeeds { (result is some(:reached(_))) == all_reached }
   claim if succeeds {
     (result is some(:died_out(_))) == (all_tied and not all_reached)
@@ -146,6 +149,7 @@ fn Population.refill(edit self, model: Model<State>, level: Progress, dropped: [
     and (every parent in parents { level.is_behind(parent.best) })
     and every run in old @runs { run.can_branch(model, level) }
 
+  claim if fails { can_score_nan(model) }
   claim if succeeds { @ranking.entries().size == parents.size + dropped.size }
   claim @runs.size == old @runs.size and identical(@ranking.weight, old @ranking.weight)
   claim if succeeds and was_sound { ranks_each_once(@ranking.entries(), @runs.size) }
