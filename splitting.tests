@@ -138,6 +138,37 @@ test "each survivor is as likely as any other to be a parent" {
   expect chosen.sum() > 2_500 and chosen.all(count => (count - chosen.sum() / 3).abs() <= 100)
 }
 
+test "in a large population too, parents are spread evenly over the survivors" {
+  model = ladder(0.5, 1_000)
+  var population = Population.new(model, 20_000, random.new(1))
+  survivors = population.runs.count(run => plain_numbers(run, model).size > 1)
+  _ = population.play_round(model)
+
+  var families = Map<u64, Int>()
+  for run in population.runs { families.increment(plain_numbers(run, model)[0]) }
+  expect families.size == survivors
+
+  // An uneven choice leaves more of them childless. The standard deviation is about 31.
+  childless = families.count((_, members) => members == 1)
+  expected = F64(survivors) * (1.0 - 1.0 / F64(survivors)).powi(20_000 - survivors)
+  expect (F64(childless) - expected).abs() <= 125.0
+}
+
+test "no branch gets the random numbers of an earlier run, from any round" {
+  // The event is out of reach, so every run ends with a fall of its own.
+  model = ladder(0.5, 1_000)
+  var population = Population.new(model, 10_000, random.new(1))
+  var falls = Set<u64>(), made = 10_000
+  for round in 1..=6 {
+    paths = population.runs.map(run => plain_numbers(run, model))
+    for path in paths { falls.add(path[path.size - 1]) }
+    expect falls.size == made
+
+    made += paths.count(path => path.size == round)
+    expect population.play_round(model) is none
+  }
+}
+
 // A fair mean is more than five standard errors out less than once in a million tries.
 fn is_right_on_average(model: Model<Int>, size: RunCount, repeats: Int, exact: F64) -> Bool {
   var total = 0.0, squares = 0.0

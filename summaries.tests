@@ -8,6 +8,16 @@ test "the mean and the spread are right at any scale" {
   expect is_close(summary.standard_error, (13.0 / 3.0).sqrt() * unit)
 }
 
+test "every one of many repeats counts in the mean, the spread and the standard error" {
+  // The numbers from 1 to n have a mean of (n + 1) / 2, and a sample variance of n (n + 1) / 12.
+  size = each(2, 100_001)
+  n = F64(size)
+  summary = summarize(List.filled_by(size, at => Repeat.reached(F64(at + 1) * 1e-9)))
+  expect is_close(summary.probability, (n + 1.0) / 2.0 * 1e-9)
+  expect is_close(summary.spread, (n * (n + 1.0) / 12.0).sqrt() * 1e-9)
+  expect is_close(summary.standard_error, ((n + 1.0) / 12.0).sqrt() * 1e-9)
+}
+
 test "repeats that agree have no spread" {
   summary = summarize([:reached(0.1), :reached(0.1), :reached(0.1)])
   expect summary.probability == 0.1 and summary.spread == 0.0
