@@ -42,10 +42,6 @@ pub fn take_turns(repeats: [List<List<Leg>>], wanted: Size) -> List<List<Leg>> {
 
   var chosen = Set<List<Leg>>()
   for turn in 0..(repeats.map(paths => paths.size).max() else 0) {
-    invariant if chosen.is_empty() and wanted > 0 and turn > 0 {
-      every paths in repeats { paths.is_empty() }
-    }
-
     for done, paths in repeats {
       invariant if chosen.is_empty() and wanted > 0 {
         every at, other in repeats { other.is_empty() or (turn == 0 and at >= done) }

@@ -93,7 +93,6 @@ pub fn Run.branch(edit self, model: Model<State>, level: Progress, seed: u64) ->
   }
 
   loop {
-    invariant @course() == course
     invariant if is_sound { @can_branch(model, level) }
 
     now = progress(model, @checkpoint)

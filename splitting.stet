@@ -65,6 +65,7 @@ pub fn Population.play(edit self, model: Model<State>) -> Repeat {
   claim if succeeds { @runs.size == old @runs.size }
 
   loop {
+    // So what a round claims of a sound population holds in every round.
     invariant if was_sound { @is_sound(model) }
 
     if @play_round(model) is some(ending) { return ending }
@@ -134,8 +135,6 @@ fn Population.play_round(edit self, model: Model<State>) -> Repeat? {
     if was_sound {
       has_parent(@runs[entry.run], before, old @runs, model, level)
     }
-  } by {
-    more_parents(@runs[entry.run], survivors, before, old @runs, model, level)
   }
 
   none
@@ -203,7 +202,6 @@ fn Population.refill(edit self, model: Model<State>, level: Progress, dropped: [
   }
 
   proof permutation_distinct(@ranking.entries(), parents + branches, entry => entry.run)
-  proof permutation_has_same_items(@ranking.entries(), parents + branches)
 }
 
 // Returns the paths of the runs, without copies, until it has as many as are wanted.

@@ -20,9 +20,6 @@ proof fn dropping_loses_nothing<State: Owned + Copy>(
     (any other in survivors { identical(other, entry) })
       or any other in dropped { identical(other, entry) }
   }
-
-  permutation_distinct(survivors + dropped, before, entry => entry.run)
-  permutation_has_same_items(survivors + dropped, before)
 }
 
 // Every run has an entry, so if the entries are all tied, so are the runs' paths.
@@ -57,10 +54,6 @@ proof fn equal_bests<State: Owned + Copy>(
 
   claim course.has_best(model, b)
   claim if b is :missed { model.status(model.start) == :missed }
-
-  prove every end: Steps {
-    if course.ends_with_best(model, a, end) { course.ends_with_best(model, b, end) }
-  }
 }
 
 proof fn level_can_rise<State: Owned + Copy>(
@@ -72,19 +65,6 @@ proof fn level_can_rise<State: Owned + Copy>(
   require not high.is_behind(low), every run in runs { run.can_branch(model, low) }
 
   claim every run in runs { run.can_branch(model, high) }
-}
-
-proof fn more_parents<State: Owned + Copy>(
-  run: Run<State>,
-  few: [Entry],
-  many: [Entry],
-  runs: [Run<State>],
-  model: Model<State>,
-  level: Progress,
-) {
-  require is_among(few, many), has_parent(run, few, runs, model, level)
-
-  claim has_parent(run, many, runs, model, level)
 }
 
 spec fn is_among(few: [Entry], many: [Entry]) -> Bool {
