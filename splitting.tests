@@ -117,6 +117,15 @@ test "each round does what the rules say of whole paths" (chain: Chain, size: Fe
   }
 }
 
+test "a repeat is its rounds, with nothing done between them" {
+  model = ladder(0.5, 6)
+  var whole = Population.new(model, each(2, 10_000), random.new(1))
+  var by_rounds = copy whole, ending: Repeat? = none
+  while ending is none { ending = by_rounds.play_round(model) }
+  expect whole.play(model) == ending
+  expect whole.paths(model, 10_000) == by_rounds.paths(model, 10_000)
+}
+
 test "each survivor is as likely as any other to be a parent" {
   model = ladder(0.95, 1_000)
   var chosen = [0, 0, 0]
