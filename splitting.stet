@@ -55,7 +55,7 @@ pub fn Population.new(
 
 // Plays rounds until the repeat ends.
 pub fn Population.play(edit self, model: Model<State>) -> Repeat {
-  proved require @is_ready()
+  require @is_ready()
 
   spec was_sound = (old self).is_sound(model)
 
@@ -74,7 +74,7 @@ pub fn Population.play(edit self, model: Model<State>) -> Repeat {
 
 // Replaces the worst runs with branches from the others, or else says how the repeat has ended.
 fn Population.play_round(edit self, model: Model<State>) -> Repeat? {
-  proved require @is_ready()
+  require @is_ready()
 
   spec before = (old @ranking).entries()
   spec was_sound = (old self).is_sound(model)
@@ -232,8 +232,9 @@ spec fn Population.has_ended_as(self, ending: Repeat) -> Bool {
   }
 }
 
-// Holds between rounds: there are as many runs ranked as there were at the start.
-pub spec fn Population.is_ready(self) -> Bool {
+// Holds between rounds: there are as many runs ranked as there were at the start. The claims prove
+// it, but it isn't a `proved require`, which each importer's release would have to prove again.
+pub fn Population.is_ready(self) -> Bool {
   @ranking.entries().size == @runs.size
     and @runs.size >= 2
     and @ranking.weight >= F64.smallest_normal()

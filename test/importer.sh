@@ -1,0 +1,52 @@
+#!/bin/sh
+# Releases and runs a separate program that adds the package, as a user would. A release proves the
+# package's `proved require` lines again for the user's own model, and once failed for this one.
+set -eu
+package=$PWD
+scratch=$(mktemp -d)
+trap 'rm -rf "$scratch"' EXIT
+
+stet new "$scratch/user" tool empty
+cd "$scratch/user"
+stet add "$package" rare/odds
+cat > src/main.stet <<'END'
+import random
+import rare/odds { Model, Status }
+
+type Tree = leaf | node(List<Tree>)
+data World { names: Map<Text, F64>, tree: Tree, left: u8 }
+
+fn depth(tree: Tree) -> Int {
+  match tree {
+    :leaf => 0
+    :node(children) => 1 + children.sum(child => depth(child))
+  }
+}
+
+fn grow(edit world: World, edit rng: random.Rng, rate: F64) {
+  world.names["{rng.below(9)}"] = rng.normal() * rate
+  if rng.chance(rate) { world.tree = :node([world.tree]) }
+  world.left -= 1
+  if world.names.size > 9 { panic("there are only nine names") }
+}
+
+fn score(world: World) -> F64 { F64(depth(world.tree)) }
+
+fn status(world: World) -> Status {
+  if depth(world.tree) >= 10 { :reached } else if world.left == 0 { :missed } else { :running }
+}
+
+fn main() -> u8 {
+  start = World { names: Map(), tree: :leaf, left: 15 }
+  summary = odds.estimate(Model { start, step: grow(_, _, 0.2), score, status }, 1).summary
+  Console.print("{summary}")
+
+  // The chance of at least 10 successes in 15 tries.
+  exact = 1.13225662464e-4
+  error = summary.standard_error
+  if (summary.probability - exact).abs() <= 4.0 * error and error <= 0.25 * exact { 0 } else { 1 }
+}
+END
+
+stet release
+out/main
