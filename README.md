@@ -64,11 +64,23 @@ For every model:
 - Of the scores that were recorded for the runs, all those tied for the worst are dropped together, and no others. The estimate is multiplied by the share that really survived.
 - The repeats are summed up as a probability if at least one of them reached the event, and otherwise as `NoEstimate`.
 
-For every model whose state is an Int (the code is the same for other types):
-- Each round that doesn't end the repeat brings the runs back to their full number.
-- A repeat gives an estimate exactly when every run is recorded as having reached the event, and that estimate is above 0. It's reported as having died out exactly when all its runs are tied short of the event.
-- A replay that succeeds begins at the start, takes one step for each number, and never steps from a state that has stopped.
+For every model whose state is an Int, whatever its three functions are:
+- **Scores.** In every round, each run is ranked exactly once, by the highest score that the model gives a state on its whole path, or as having reached the event.
+- **Ties.** A round that doesn't end the repeat replaces every run that's tied for the worst, and leaves the others' paths alone. Each replacement follows a better run up to that run's first state beyond the worst score.
+- **Endings.** A repeat gives an estimate exactly when every run has reached the event, and that estimate is from 2.2e-308 to 1. It dies out exactly when all its runs are tied short of the event, and reports that score. It's `:too_small` only below 2.2e-308.
+- **The answer.** The repeats in a summary or a `NoEstimate` are the endings that were really played, in order. Each had as many runs as were asked for, and used `random.stream(seed, index)`. So no ending depends on the number of repeats or examples.
+- **Failures.** `estimate` fails with `NoEstimate` only if no repeat reached the event, and with `ScoreIsNan` only if the model scores some running state as NaN.
+- **Examples.** Each one's numbers replay to its states, which end at the event. That's proved of the search's own records, and doesn't rely on the check below. An estimate has no more examples than were asked for, and at least one if any were.
+- **Replays.** A replay begins at the start, and takes one step for each number, with `random.new(number)`. It fails exactly when the run stops with numbers left over, and says after how many steps.
 
-**Checked on every call,** with a panic if it fails: each example's states are what its numbers replay to and end at the event, and the probability is above 0 and at most 1.
+**Where the proofs stop.** They're about calls that return, so they don't show that a call ends, or that it never panics. Other types of state use the same code, but are only tested. The proofs say nothing about chance. They take std and `random` as given, and assume that a parallel loop gives a plain loop's result. courses.stet defines the "whole path" that they talk about.
 
-**Only tested:** that the estimate is right on average (against exact answers, down to two runs and with misleading scores), that a run's recorded score is the best on its path, that a branch starts at the first better state of a fairly chosen survivor, that repeats are independent, that a step's generator comes from its own number, that a replay fails only if its run has stopped, and the arithmetic of the mean and the spread.
+**Checked on every call,** for any type of state, with a panic if it fails: each example's numbers replay to the event, each round starts with all its runs, a parent really gets beyond the worst score, and the probability is above 0 and at most 1.
+
+**Only tested:**
+- That the estimate is right on average. It's compared with exact answers, down to two runs and with misleading scores.
+- That each survivor is equally likely to be a parent, that every run, branch and repeat has random numbers of its own, and that each of a seed's low 64 bits counts.
+- That a repeat does nothing between its rounds, and that a state which has stopped is never scored.
+- That no two examples have the same numbers, that they come from different repeats, and that there are as many as were asked for when there are enough.
+- The arithmetic of the mean, the spread and the standard error, `summary.died_out()`, and the wording of summaries and failures.
+- That a separate program can add the package, be released and get the right answer (test/importer.sh).
