@@ -147,6 +147,16 @@ test "the number of examples doesn't change the estimate" {
   expect without.summary == all.summary
 }
 
+// Returns how many paths are in memory once the repeats have been played.
+fn paths_held(model: Model<Int>, seed: u64, options: Options) -> Int {
+  play_repeats(model, seed, options).sum(outcome => outcome.paths.size)
+}
+
+test "one example from each of many repeats doesn't keep every run's path" {
+  options = Options { runs: 500, repeats: 500, examples: 500 }
+  expect paths_held(ladder(0.5, 2), 1, options) <= 25_000
+}
+
 test "a start that's at the event is its own, only example" {
   found = estimate(Model { ..walk(0.5, 4), start: 4 }, 1)
   expect found.summary.probability == 1.0
