@@ -1,3 +1,4 @@
+import ./runs { numbers_of }
 import ./samples { Chain, chain_model, chain_odds, ladder, walk }
 
 // The gambler's ruin formula.
@@ -155,6 +156,64 @@ fn paths_held(model: Model<Int>, seed: u64, options: Options) -> Int {
 test "one example from each of many repeats doesn't keep every run's path" {
   options = Options { runs: 500, repeats: 500, examples: 500 }
   expect paths_held(ladder(0.5, 2), 1, options) <= 25_000
+}
+
+type FewRuns = Int where 2 <= it <= 12
+type ManyRepeats = Int where 2 <= it <= 400
+type SomeExamples = Int where 0 <= it <= 300
+
+test "the paths in memory grow with the examples plus the repeats, and not with their product" (
+  chain: Chain,
+  examples: SomeExamples,
+  seed: u64,
+) {
+  repeats = 1_000
+  held = paths_held(chain_model(chain), seed, Options { runs: 20, repeats, examples })
+  expect held <= 50 * examples + 4 * repeats
+}
+
+// Keeps every path of every repeat that reaches the event, and lists each one's first path, then
+// each one's second, and so on.
+fn all_paths_in_turn(model: Model<Int>, seed: u64, options: Options) -> List<List<u64>> {
+  var paths = List<(Int, List<u64>)>()
+  for index in 0..options.repeats {
+    var population = Population.new(model, options.runs, random.stream(seed, index))
+    if population.play(model) is not :reached(_) { continue }
+    for turn, legs in population.paths(model, options.runs) { paths.push((turn, numbers_of(legs))) }
+  }
+
+  paths.sorted_by(path => path.0).map(path => path.1)
+}
+
+test "the examples are the ones that keeping every path would give" (
+  chain: Chain,
+  runs: FewRuns,
+  repeats: ManyRepeats,
+  examples: SomeExamples,
+  seed: u64,
+) {
+  model = chain_model(chain)
+  options = Options { runs, repeats, examples }
+  numbers = (estimate(model, seed, options).examples
+      .map(example => example.numbers)) catch NoEstimate(_) {
+    []
+  }
+
+  expect numbers == all_paths_in_turn(model, seed, options).first_items(examples)
+}
+
+fn rarely_begin(edit rung: Int, edit rng: random.Rng) {
+  rung = if rung > 1 or rng.chance(0.002) { rung + 1 } else { 0 }
+}
+
+test "when nearly all the repeats die out, the few others give all the examples" {
+  model = Model { ..ladder(1.0, 2), step: rarely_begin }
+  options = Options { runs: 8, repeats: 400, examples: each(1, 7, 8, 9, 16) }
+  seed = u64(each(0..10))
+  found = estimate(model, seed, options)
+  expect found.summary.died_out() > 380 and found.examples.size == options.examples
+  expect found.examples.map(example => example.numbers)
+    == all_paths_in_turn(model, seed, options).first_items(options.examples)
 }
 
 test "a start that's at the event is its own, only example" {
