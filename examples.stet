@@ -53,3 +53,17 @@ pub fn take_turns(repeats: [List<List<Leg>>], wanted: Size) -> List<List<Leg>> {
 
   chosen.keys()
 }
+
+// Returns the most turns that `take_turns` can need, if the first repeats have these numbers of
+// paths. A later repeat needn't keep more paths than that.
+pub fn turns_needed(sizes: [Int], wanted: Size) -> Size {
+  claim min(wanted, 1) <= result <= wanted
+
+  var taken = 0
+  for turns in 1..=min(sizes.max() else 0, wanted) {
+    taken += sizes.count(size => size >= turns)
+    if taken >= wanted { return turns }
+  }
+
+  wanted
+}

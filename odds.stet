@@ -98,29 +98,45 @@ fn play_repeats<State: Owned + Copy>(
     every outcome in result { outcome.has_examples(model, options.examples) }
   }
 
-  // A proof can't follow a parallel pass that may fail, so the failure is passed on afterward.
-  played = parallel.filled_by(options.repeats, index => {
-    some(play_repeat(model, options, random.stream(seed, index))) catch ScoreIsNan {} { none }
-  })
-
   var outcomes = List<Outcome>()
-  for outcome in take played { outcomes.push(outcome else fail ScoreIsNan {}) }
+  while outcomes.size < options.repeats {
+    done = outcomes.size
+    wanted = examples.turns_needed(outcomes.map(outcome => outcome.paths.size), options.examples)
+
+    // A proof can't follow a parallel pass that may fail, so the failure is passed on afterward.
+    played = parallel.filled_by(batch_size(done, options.repeats - done, wanted), at => {
+      rng = random.stream(seed, done + at)
+      some(play_repeat(model, options.runs, wanted, rng)) catch ScoreIsNan {} { none }
+    })
+
+    for outcome in take played { outcomes.push(outcome else fail ScoreIsNan {}) }
+  }
+
   outcomes
+}
+
+// Returns how many repeats to play together. Each has to keep all the paths that are wanted, in
+// case the others die out. So while that's more than a few, the batches start small and double, and
+// each one's paths let the next keep fewer. The sizes affect only time and memory.
+fn batch_size(done: Size, left: Size, wanted: Size) -> Size {
+  claim min(left, 1) <= result <= left
+
+  if wanted <= 4 { left } else { min(max(done, 32), left) }
 }
 
 fn play_repeat<State: Owned + Copy>(
   model: Model<State>,
-  options: Options,
+  size: RunCount,
+  wanted: Size,
   take rng: random.Rng,
 ) -> Outcome {
   claim if fails { can_score_nan(model) }
-  claim if succeeds { ends_as(result.repeat, model, options.runs, old rng) }
-  claim if succeeds { result.has_examples(model, options.examples) }
+  claim if succeeds { ends_as(result.repeat, model, size, old rng) }
+  claim if succeeds { result.has_examples(model, wanted) }
 
-  var population = Population.new(model, options.runs, rng)
+  var population = Population.new(model, size, rng)
   repeat = population.play(model)
-  wanted = if repeat is :reached(_) { options.examples } else { 0 }
-  Outcome { repeat, paths: population.paths(model, wanted) }
+  Outcome { repeat, paths: population.paths(model, if repeat is :reached(_) { wanted } else { 0 }) }
 }
 
 // Whether these are the endings of repeats of this size, each with its own stream of the seed.
