@@ -67,6 +67,11 @@ pub fn estimate<State: Owned + Copy>(
 
   claim if fails ScoreIsNan {} { can_score_nan(model) }
 
+  // The probability and its spread are those of the repeats that are reported with them.
+  claim if succeeds {
+    summaries.summarize(result.summary.repeats) returns summed and identical(summed, result.summary)
+  }
+
   outcomes = play_repeats(model, seed, options)
   summary = summaries.summarize(outcomes.map(outcome => outcome.repeat))
   paths = examples.take_turns(outcomes.map(outcome => outcome.paths), options.examples)

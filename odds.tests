@@ -1,3 +1,4 @@
+import math
 import ./runs { numbers_of }
 import ./samples { Chain, chain_model, chain_odds, ladder, walk }
 
@@ -89,6 +90,20 @@ test "an event that's possible, but never reached, gets no probability" {
 test "the mean stays right when most repeats die out" {
   found = estimate(ladder(0.5, 5), 1, Options { runs: 2, repeats: 5_000 })
   expect found.summary.died_out() > 2_500 and agrees(found, 1.0 / 32.0)
+}
+
+test "any chain's summary is the plain mean and spread of its repeats" (chain: Chain, seed: u64) {
+  found = estimate(chain_model(chain), seed, Options { runs: 4, repeats: 25 }) catch NoEstimate(_) {
+    return
+  }
+
+  summary = found.summary
+  estimates = summary.repeats.map(repeat => if repeat is :reached(odds) { odds } else { 0.0 })
+  mean = math.exact_sum(estimates) / 25.0
+  spread = (math.sum_of(estimates, odds => (odds - mean).powi(2)) / 24.0).sqrt()
+  expect (summary.probability - mean).abs() <= 1e-12 * mean
+  expect (summary.spread - spread).abs() <= 1e-12 * mean
+  expect (summary.standard_error - spread / 5.0).abs() <= 1e-12 * mean
 }
 
 fn nan_near_the_top(position: Int) -> F64 {
