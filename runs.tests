@@ -43,5 +43,6 @@ fn not_a_number(_: Int) -> F64 { F64.nan() }
 test "a score of NaN is refused, but a state that has stopped isn't scored" {
   model = Model { ..walk(0.5, 6), score: not_a_number }
   expect Run.new(1, 0).best(model) fails ScoreIsNan {}
+  expect "{ScoreIsNan {}}" == "the model's score was NaN, so its runs can't be ranked"
   expect Run.new(0, 0).best(model) == :missed and Run.new(6, 0).best(model) == :reached
 }

@@ -33,6 +33,21 @@ test "a repeat that died out counts as 0, and is reported" {
       + "the estimate fell below 2.2e-308 in 1"
 }
 
+test "the text mentions every repeat that was lost, even one among many" {
+  died_out = each(0..3)
+  too_small = each(0..3)
+  lost = List.filled(died_out, Repeat.died_out(1.0)) + List.filled(too_small, Repeat.too_small)
+  summary = summarize(List.filled(each(2, 1_000), Repeat.reached(0.5)) + lost)
+
+  var notes = List<Text>()
+  if died_out > 0 { notes.push("; all runs died out in {died_out}") }
+  if too_small > 0 {
+    notes.push("; the estimate fell below 2.2e-308 in {too_small}")
+  }
+
+  expect "{summary}".ends_with(" repeats{notes.join("")}") and summary.died_out() == died_out
+}
+
 test "the smallest estimate among many that died out still isn't 0" {
   repeats = List.filled(9_999, Repeat.died_out(1.0)) + [:reached(F64.smallest_normal())]
   expect summarize(repeats).probability > 0.0
