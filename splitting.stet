@@ -107,8 +107,9 @@ fn Population.play_round(edit self, model: Model<State>) -> Repeat? {
     }
   }
 
-  // The weight goes by how many runs were really tied, and not by one for each round.
-  claim if succeeds and result is none {
+  // The weight goes by how many runs were really tied, and not by one for each round. That goes
+  // for a round that ends the repeat too, so it's the true weight that's too small.
+  claim if succeeds and not all_reached {
     spec survivors = before.size - before.count(entry => entry.best == (old @ranking).worst())
     identical(@ranking.weight, old @ranking.weight * (F64(survivors) / F64(before.size)))
   }

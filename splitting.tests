@@ -28,6 +28,21 @@ test "with a flat score, the estimate is just the share of runs that reached the
   expect population.play(model) == :reached(F64(hits) / 64.0)
 }
 
+test "a repeat goes on from a few survivors, however many runs are dropped at once" {
+  model = walk(0.0005, 2)
+  var seen = Set<Int>()
+  for seed in 0..20 {
+    var population = Population.new(model, 2_048, random.new(seed))
+    hits = population.runs.count(run => plain_path(run, model).last() == 2)
+    expect population.play(model)
+      == if hits == 0 { :died_out(1.0) } else { :reached(F64(hits) / 2_048.0) }
+
+    seen.add(hits)
+  }
+
+  expect seen.has(0) and seen.has(1) and seen.has(2)
+}
+
 test "an estimate that's too small for an F64 doesn't become 0" {
   expect played(ladder(0.5, 900), 40, 1) is :reached(estimate) and 0.0 < estimate < 1e-250
   expect played(ladder(0.5, 1_000_000), 40, 1) == :too_small
