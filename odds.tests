@@ -209,12 +209,13 @@ test "the examples are the ones that keeping every path would give" (
 ) {
   model = chain_model(chain)
   options = Options { runs, repeats, examples }
-  numbers = (estimate(model, seed, options).examples
-      .map(example => example.numbers)) catch NoEstimate(_) {
-    []
+  all = all_paths_in_turn(model, seed, options)
+  found = estimate(model, seed, options) catch NoEstimate(_) {
+    expect all.is_empty()
+    return
   }
 
-  expect numbers == all_paths_in_turn(model, seed, options).first_items(examples)
+  expect found.examples.map(example => example.numbers) == all.first_items(examples)
 }
 
 fn rarely_begin(edit rung: Int, edit rng: random.Rng) {
