@@ -1,0 +1,37 @@
+// Checks the built package's peak memory, with examples whose paths are long and states are large.
+import odds { Model, Options, Status }
+import random
+import unix
+
+data Wrong { what: Text }
+
+fn add_or_finish(edit jobs: List<Int>, edit rng: random.Rng) {
+  if rng.chance(0.499) { jobs.push(1) } else { _ = jobs.pop() }
+}
+
+fn backlog(jobs: List<Int>) -> F64 { F64(jobs.size) }
+
+fn status(jobs: List<Int>) -> Status {
+  if jobs.size >= 1_000 { :reached } else if jobs.is_empty() { :missed } else { :running }
+}
+
+fn main() {
+  queue = Model<List<Int>> { start: [1], step: add_or_finish, score: backlog, status }
+  found = odds.estimate(queue, 1, Options { runs: 100 })
+  if "{found.summary}" != "0.00006787 with a standard error of 0.0000041, from 20 repeats" {
+    fail Wrong { what: "the summary is {found.summary}" }
+  }
+
+  steps = found.examples.map(example => example.numbers.size)
+  if steps != [134_727, 271_685, 176_847] { fail Wrong { what: "the examples have {steps} steps" } }
+
+  for example in found.examples {
+    var jobs = copy queue.start
+    for number in example.numbers { queue.take_step(edit jobs, number) }
+    if jobs.size != 1_000 { fail Wrong { what: "an example ends with {jobs.size} jobs" } }
+  }
+
+  :ok(_, _, peak) = Process.resource_usage() else fail Wrong { what: "the peak memory is unknown" }
+  Console.print("peak memory: {peak / 1_000_000} MB")
+  if peak >= 100_000_000 { fail Wrong { what: "the peak memory isn't under 100 MB" } }
+}
