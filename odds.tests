@@ -1,6 +1,7 @@
 import math
+import tasks
 import ./runs { numbers_of }
-import ./samples { Chain, chain_model, chain_odds, ladder, walk }
+import ./samples { Chain, Small, chain_model, chain_odds, ladder, walk }
 
 // The gambler's ruin formula.
 fn walk_odds(up: F64, top: Int) -> F64 {
@@ -185,6 +186,48 @@ test "the paths in memory grow with the examples plus the repeats, and not with 
   repeats = 1_000
   held = paths_held(chain_model(chain), seed, Options { runs: 20, repeats, examples })
   expect held <= 50 * examples + 4 * repeats
+}
+
+// A state that takes a lot of memory, which its steps don't touch.
+data Laden { rung: Int, load: List<u8> }
+
+fn carry(edit laden: Laden, edit rng: random.Rng, chance: F64) {
+  laden.rung = if rng.chance(chance) { laden.rung + 1 } else { -1 }
+}
+
+fn rung_of(laden: Laden) -> F64 { F64(laden.rung) }
+
+fn laden_status(laden: Laden, top: Int) -> Status {
+  if laden.rung >= top { :reached } else if laden.rung < 0 { :missed } else { :running }
+}
+
+type LargeState = Int where 10_000 <= it <= 50_000
+type LongPath = Int where 2_000 <= it <= 5_000
+
+test "a call needs memory for its runs' states and its examples' numbers, and no more" (
+  bytes: LargeState,
+  steps: LongPath,
+  runs: FewRuns,
+  examples: Small,
+  seed: u64,
+) {
+  // About one run in five falls, so some of the paths are branches.
+  start = Laden { rung: 0, load: List.filled(bytes, u8(0)) }
+  step_chance = 1.0 - 0.2 / F64(steps)
+  model = Model {
+    start,
+    step: carry(_, _, step_chance),
+    score: rung_of,
+    status: laden_status(_, steps),
+  }
+
+  options = Options { runs, repeats: 4, examples }
+
+  // That's 6 MB or so at most, and a state for each step of one path would be at least 20 MB.
+  memory = 1_000_000 + 2 * (options.repeats * runs * bytes + examples * steps * 8)
+  tasks.isolated(limits: tasks.Limits { memory }, () => {
+    _ = estimate(model, seed, options) catch NoEstimate(_) { return }
+  })
 }
 
 // Keeps every path of every repeat that reaches the event, and lists each one's first path, then
