@@ -2,7 +2,6 @@
 
 ## Open questions
 - **What is the estimate when all runs die out in only some of the repeats?** SPEC.md says that dying out is reported and is never proof of impossibility. Such a repeat is reported as having died out, and counts as 0 in the mean and the spread, because leaving it out would make the estimate too high. If no repeat reaches the event, there is no estimate at all.
-- **Should an example hold its states?** It holds all of them, and there are 3 examples by default. For a queue of up to 2,000 items, with paths of about 700,000 steps, that takes 18 GB, where the search takes 16 MB. The alternative is to return only the numbers, and let the user replay them. That would break callers who read `example.states`.
 - **Should an estimate be refused if some repeats fall below 2.2e-308?** They count as 0, and the summary mentions them. So a true 2.2e-308 comes out as about 1.3e-308, and for a far smaller one `NoEstimate` suggests more runs, which can't help. The alternatives are to fail, or to report logarithms.
 - **Should there be a limit on a run's steps?** There's none, so `estimate` never returns if a run doesn't stop. The alternative is an option that fails the call at a limit. Counting such a run as a miss would make the estimate too low.
 
@@ -10,7 +9,7 @@
 1. The estimate is right on average, however few runs I use and however poor my score is, to within 2.2e-308.
 2. All runs tied for the worst score are dropped together, and no better run goes with them.
 3. The estimate uses the true number of runs dropped.
-4. Every example path reaches the event, and replays exactly from its recorded random numbers.
+4. Every example path reaches the event, and replays exactly from its recorded random numbers. It costs memory for those numbers, and `estimate` never holds a state for every step of a path.
 5. If all runs die out, I'm told so, and I'm never given a probability of 0.
 6. The spread comes from independent repeats, and the same seed gives me the same answer.
 

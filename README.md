@@ -24,7 +24,7 @@ fn main() {
   // 9.218e-10 with a standard error of 3.2e-11, from 20 repeats
   Console.print("{found.summary}")
 
-  // [1, 2, 3, 4, 3, … 29, 30], which is also in example.states
+  // [1, 2, 3, 4, 3, … 29, 30]
   for example in found.examples { Console.print("{buffer.replay(example.numbers)}") }
 }
 ```
@@ -47,8 +47,6 @@ demo/main.stet is a slightly longer version, which draws the paths. Build it wit
 ## The answer
 `odds.estimate(model, seed, odds.Options { runs: 1_000, repeats: 20, examples: 3 })` shows the defaults. There have to be at least 2 runs and 2 repeats. The repeats share the machine's cores, and the same arguments give the same answer. A repeat makes up to about `runs * ln(1 / probability)` branches. The search keeps one state for each run, however long the paths are.
 
-**Each example holds a copy of the state for every step.** With long paths and a large state, that can be far more memory than the search takes. Ask for `examples: 0`, or put the parts of the state that seldom change in a `Frozen`, which the copies share.
-
 | In the result | What it is |
 |-|-|
 | `summary.probability` | The mean of the repeats' estimates. It's never 0. |
@@ -56,11 +54,23 @@ demo/main.stet is a slightly longer version, which draws the paths. Build it wit
 | `summary.standard_error` | How far off the mean is likely to be. |
 | `summary.repeats` | How each ended: `:reached(estimate)`, `:died_out(score)` if all its runs were tied short of the event, or `:too_small` if its estimate fell below 2.2e-308. The last two count as 0 in the mean, and the summary's text mentions them. That's fair for one that died out, but `:too_small` ones make the mean too low, by up to 2.2e-308. |
 | `summary.died_out()` | The number of repeats that died out. |
-| `examples` | Paths that reached the event, each with its `states` and the `numbers` that replay it. They come from different repeats while there are enough. They illustrate the event, and aren't an exact sample of the ways to it. |
+| `examples` | Paths that reached the event, each as the `numbers` that replay it, at 8 bytes a step. They come from different repeats while there are enough. They illustrate the event, and aren't an exact sample of the ways to it. |
 
 If no repeat reaches the event, `estimate` fails with `NoEstimate`, which says how each ended. **That doesn't show that the event is impossible.** A score of NaN fails with `ScoreIsNan`.
 
-A path has one 64-bit number for each step, and the step's generator is `random.new(number)`. `model.replay(numbers)` returns the states, or fails with `StoppedEarly` if the run stops with numbers left over. `model.take_step(edit state, number)` takes just one step. A path that you save replays on a later Stet too, if the step draws only with `next`, `below`, `float`, `float32_pair`, `sample` and `shuffle`, whose results Stet promises to keep, and the model uses no function such as `ln`, whose last digits may change.
+A path has one 64-bit number for each step, and the step's generator is `random.new(number)`. `model.replay(numbers)` returns the states, or fails with `StoppedEarly` if the run stops with numbers left over.
+
+`replay` keeps a copy of the state for every step, which for a long path and a large state can be gigabytes. To walk an example without keeping its states, take one step at a time:
+
+```stet
+var state = copy buffer.start
+for number in example.numbers {
+  buffer.take_step(edit state, number)
+  Console.print("{state}")
+}
+```
+
+A path that you save replays on a later Stet too, if the step draws only with `next`, `below`, `float`, `float32_pair`, `sample` and `shuffle`, whose results Stet promises to keep, and the model uses no function such as `ln`, whose last digits may change.
 
 ## What's proved
 For every model:
@@ -73,7 +83,7 @@ For every model whose state is an Int, whatever its three functions are:
 - **Endings.** A repeat gives an estimate exactly when every run has reached the event, and that estimate is from 2.2e-308 to 1. It dies out exactly when all its runs are tied short of the event, and reports that score. It's `:too_small` only when the share that really survived a round takes it below 2.2e-308.
 - **The answer.** The repeats in a summary or a `NoEstimate` are the endings that were really played, in order. Each had as many runs as were asked for, and used `random.stream(seed, index)`. So no ending depends on the number of repeats or examples. The probability and the spread are worked out from those same repeats, by arithmetic that's only tested.
 - **Failures.** `estimate` fails with `NoEstimate` only if no repeat reached the event, and with `ScoreIsNan` only if the model scores some running state as NaN.
-- **Examples.** Each one's numbers replay to its states, which end at the event. That's proved of the search's own records, and doesn't rely on the check below. An estimate has no more examples than were asked for, and at least one if any were.
+- **Examples.** Each one's numbers replay to the event, with no stop on the way. That's proved of the search's own records, and doesn't rely on the check below. An estimate has no more examples than were asked for, and at least one if any were.
 - **Replays.** A replay begins at the start, and takes one step for each number, with `random.new(number)`. It fails exactly when the run stops with numbers left over, and says after how many steps.
 
 **Where the proofs stop.** They're about calls that return, so they don't show that a call ends, or that it never panics. Other types of state use the same code, but are only tested. The proofs say nothing about chance. They take std and `random` as given, and assume that a parallel loop gives a plain loop's result. courses.stet defines the "whole path" that they talk about.
@@ -85,6 +95,7 @@ For every model whose state is an Int, whatever its three functions are:
 - That each survivor is equally likely to be a parent, that every run, branch and repeat has random numbers of its own, and that each of a seed's low 64 bits counts.
 - That a repeat does nothing between its rounds, and that a state which has stopped is never scored.
 - That no two examples have the same numbers, that they come from different repeats, and that there are as many as were asked for when there are enough.
+- That a call never holds a state for each step of a path, and that test/memory.stet's long examples of a large state stay under 100 MB.
 - That the paths kept during the search grow with the examples plus the repeats, and not with their product.
 - The arithmetic of the mean, the spread and the standard error, `summary.died_out()`, and the wording of summaries and failures.
 - That a separate program can add the package, be released and get the right answer (test/importer.sh).

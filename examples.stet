@@ -2,34 +2,35 @@
 import ./models { Model }
 import ./runs { Leg, numbers_in, numbers_of }
 
-pub data Example<State: Owned + Copy> {
-  // The random number of each step, which `Model.replay` takes.
+pub data Example {
+  // The random number of each step, which `Model.replay` and `Model.take_step` take.
   numbers: List<u64>,
-  // The start, and the state after each step. The last is at the event.
-  states: List<State>,
 }
 
-// Plays a path that the search says has reached the event. The states come from the same replay
-// that the user would run, so a slip in the search's records can't pass for an example.
-pub fn play_back<State: Owned + Copy>(model: Model<State>, legs: [Leg]) -> Example<State> {
-  claim result.is_path_to_event(model) and result.numbers == numbers_in(legs)
+// Plays a path that the search says has reached the event. It takes the same steps that the user
+// would, so a slip in the search's records can't pass for an example. It doesn't use
+// `Model.replay`, which keeps every state.
+pub fn play_back<State: Owned + Copy>(model: Model<State>, legs: [Leg]) -> Example {
+  claim model.leads_to_event(result.numbers) and result.numbers == numbers_in(legs)
 
   // `estimate` proves this condition, so its examples don't depend on the check.
   claim before reject_path(_) { not model.leads_to_event(numbers_in(legs)) }
 
   numbers = numbers_of(legs)
-  states = model.replay(numbers) catch _ { reject_path("stopped before its last step") }
-  if model.status(states[numbers.size]) != :reached { reject_path("missed the event") }
-  Example { numbers, states }
+  var state = copy model.start
+  for steps, number in numbers {
+    invariant identical(state, model.end_of(numbers[..steps]))
+    invariant every at in 0..steps { model.status(model.end_of(numbers[..at])) == :running }
+
+    if model.status(state) != :running { reject_path("stopped before its last step") }
+    model.take_step(edit state, number)
+  }
+
+  if model.status(state) != :reached { reject_path("missed the event") }
+  Example { numbers }
 }
 
 fn reject_path(reason: Str) -> never { panic("an example path {reason}") }
-
-pub spec fn Example.is_path_to_event(self, model: Model<State>) -> Bool {
-  model.replay(@numbers) returns states
-    and identical(states, @states)
-    and model.status(states[@numbers.size]) == :reached
-}
 
 // Takes each repeat's first path, then each one's second, and so on. The paths of one repeat share
 // ancestors and often look alike, while those of different repeats are independent.

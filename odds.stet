@@ -14,7 +14,7 @@ import ./summaries
 
 pub type Model<State: Owned + Copy> = models.Model<State>
 pub type Status = models.Status
-pub type Example<State: Owned + Copy> = examples.Example<State>
+pub type Example = examples.Example
 pub type Probability = summaries.Probability
 pub type Repeat = splitting.Repeat
 pub type Summary = summaries.Summary
@@ -32,7 +32,7 @@ pub data Options {
   examples: Size = 3,
 }
 
-pub data Estimate<State: Owned + Copy> { summary: Summary, examples: List<Example<State>> }
+pub data Estimate { summary: Summary, examples: List<Example> }
 
 // Estimates the probability that a run of the model stops at the event. The repeats share the
 // machine's cores, and the answer depends only on the arguments.
@@ -40,11 +40,11 @@ pub fn estimate<State: Owned + Copy>(
   model: Model<State>,
   seed: i128,
   options: Options = Options {},
-) -> Estimate<State> fails NoEstimate | ScoreIsNan {
+) -> Estimate fails NoEstimate | ScoreIsNan {
   claim if succeeds { result.summary.repeats.size == options.repeats }
   claim if succeeds { result.summary.repeats.any(repeat => repeat is :reached(_)) }
   claim if succeeds {
-    every example in result.examples { example.is_path_to_event(model) }
+    every example in result.examples { model.leads_to_event(example.numbers) }
   }
 
   claim if succeeds {

@@ -9,7 +9,7 @@ fn walk_odds(up: F64, top: Int) -> F64 {
   (ratio - 1.0) / (ratio.powi(top) - 1.0)
 }
 
-fn agrees<State: Owned + Copy>(found: Estimate<State>, exact: F64) -> Bool {
+fn agrees(found: Estimate, exact: F64) -> Bool {
   summary = found.summary
   (summary.probability - exact).abs() <= 4.0 * summary.standard_error
     and summary.standard_error <= 0.1 * exact
@@ -56,7 +56,10 @@ test "a state that owns memory, and a deadline: at most 2 tails in 40 tosses" {
   found = estimate(model, 1, Options { runs: 500 })
   expect agrees(found, (1.0 + 40.0 + 780.0) / 2.0.powi(40))
   expect found.examples.size == 3
-  expect found.examples.all(example => model.replay(example.numbers) == example.states)
+  for example in found.examples {
+    states = model.replay(example.numbers)
+    expect states.last() is some(heads) and heads.size == 40 and tails(heads) <= 2
+  }
 }
 
 test "the standard error says how far off estimates really are" {
@@ -122,7 +125,8 @@ test "a score of NaN is refused, even if only a few repeats meet it" {
 }
 
 test "an example replays by hand from its numbers, and reaches the event" (seed: u64) {
-  found = estimate(walk(0.4, 12), seed, Options { runs: 60, repeats: 2, examples: 5 })
+  model = walk(0.4, 12)
+  found = estimate(model, seed, Options { runs: 60, repeats: 2, examples: 5 })
   expect found.examples.size == 5
   for example in found.examples {
     var states: List<Int> = [1]
@@ -132,7 +136,7 @@ test "an example replays by hand from its numbers, and reaches the event" (seed:
       states.push(states[at] + if rng.chance(0.4) { 1 } else { -1 })
     }
 
-    expect example.states == states and states.last() == 12
+    expect model.replay(example.numbers) == states and states.last() == 12
   }
 }
 
@@ -145,9 +149,7 @@ test "any chain's examples replay, and there's no estimate without one" (chain: 
 
   expect chain_odds(chain) > 0.0 and not found.examples.is_empty()
   expect Set.of(found.examples.map(example => example.numbers)).size == found.examples.size
-  for example in found.examples {
-    expect model.replay(example.numbers) == example.states and example.states.last() == 7
-  }
+  for example in found.examples { expect model.replay(example.numbers).last() == 7 }
 }
 
 test "the first examples come from different repeats" {
@@ -278,7 +280,7 @@ test "when nearly all the repeats die out, the few others give all the examples"
 test "a start that's at the event is its own, only example" {
   found = estimate(Model { ..walk(0.5, 4), start: 4 }, 1)
   expect found.summary.probability == 1.0
-  expect found.examples == [Example { numbers: [], states: [4] }]
+  expect found.examples == [Example { numbers: [] }]
 }
 
 // In order, with neighbors that rounding, clamping or losing the sign would tie or swap.
@@ -322,7 +324,7 @@ test "each repeat has exactly as many runs as were asked for" {
   expect found.examples.size == 2 * runs
 }
 
-fn first_example(seed: i128) -> Example<Int> {
+fn first_example(seed: i128) -> Example {
   estimate(walk(1.0, 2), seed, Options { runs: 2, repeats: 2 }).examples[0]
 }
 

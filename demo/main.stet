@@ -30,7 +30,6 @@ fn main() {
   Console.print("Exact:    {1.0 / (2.0.powi(capacity + 1) - 1.0)}")
 
   for example in found.examples {
-    // The example has these states too. This shows that its numbers are enough to get them back.
     states = buffer.replay(example.numbers)
     Console.print("{bars(states)} overflows in {example.numbers.size} steps")
   }
