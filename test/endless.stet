@@ -1,0 +1,30 @@
+// Checks that the built package gives up on runs that never stop, at the default limit.
+import odds { Model, Options, Status }
+import random
+
+data Wrong { what: Text }
+
+fn arrive_or_leave(edit packets: Int, edit rng: random.Rng) {
+  packets += if rng.below(3) == 0 { 1 } else { -1 }
+}
+
+fn fullness(packets: Int) -> F64 { F64(packets) }
+
+// README.md's status, without its test for a miss.
+fn status(packets: Int) -> Status {
+  if packets >= 30 { :reached } else { :running }
+}
+
+fn check_gives_up(options: Options) {
+  buffer = Model { start: 1, step: arrive_or_leave, score: fullness, status }
+  start = Clock.monotonic()
+  found = odds.estimate(buffer, 1, options) catch e {
+    Console.print("after {Clock.monotonic() - start}: {e}")
+    if not "{e}".contains("10,000,000 steps") { fail Wrong { what: "it failed with {e}" } }
+    return
+  }
+
+  fail Wrong { what: "it gave {found.summary}" }
+}
+
+fn main() { check_gives_up(Options {}) }
