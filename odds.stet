@@ -21,6 +21,7 @@ pub type Summary = summaries.Summary
 
 pub type NoEstimate = summaries.NoEstimate
 pub type ScoreIsNan = runs.ScoreIsNan
+pub type TooManySteps = runs.TooManySteps
 pub type StoppedEarly = models.StoppedEarly
 
 pub data Options {
@@ -30,6 +31,8 @@ pub data Options {
   repeats: Size where it >= 2 = 20,
   // The most example paths to return.
   examples: Size = 3,
+  // The most steps on a run's whole path, including those that it shares with its ancestors.
+  max_steps: Size where it >= 1 = 10_000_000,
 }
 
 pub data Estimate { summary: Summary, examples: List<Example> }
@@ -40,11 +43,15 @@ pub fn estimate<State: Owned + Copy>(
   model: Model<State>,
   seed: i128,
   options: Options = Options {},
-) -> Estimate fails NoEstimate | ScoreIsNan {
+) -> Estimate fails NoEstimate | ScoreIsNan | TooManySteps {
   claim if succeeds { result.summary.repeats.size == options.repeats }
   claim if succeeds { result.summary.repeats.any(repeat => repeat is :reached(_)) }
   claim if succeeds {
     every example in result.examples { model.leads_to_event(example.numbers) }
+  }
+
+  claim if succeeds {
+    every example in result.examples { example.numbers.size <= options.max_steps }
   }
 
   claim if succeeds {

@@ -124,6 +124,53 @@ test "a score of NaN is refused, even if only a few repeats meet it" {
   expect estimate(model, 1, Options { runs: 2, repeats: 500 }) fails ScoreIsNan {}
 }
 
+// A model's state, with the number of steps on the whole path to it.
+data Timed { state: Int, steps: Int }
+
+// Follows the model, but scores NaN if it's still running after the last allowed step. So it finds
+// the runs that are too long without the package's own count.
+fn with_alarm(model: Model<Int>, limit: Int) -> Model<Timed> {
+  Model {
+    start: Timed { state: model.start, steps: 0 },
+    step: timed_step(_, _, model),
+    score: score_or_alarm(_, model, limit),
+    status: timed_status(_, model),
+  }
+}
+
+fn timed_step(edit timed: Timed, edit rng: random.Rng, model: Model<Int>) {
+  model.step(edit timed.state, edit rng)
+  timed.steps += 1
+}
+
+fn score_or_alarm(timed: Timed, model: Model<Int>, limit: Int) -> F64 {
+  if timed.steps >= limit { F64.nan() } else { model.score(timed.state) }
+}
+
+fn timed_status(timed: Timed, model: Model<Int>) -> Status { model.status(timed.state) }
+
+test "a limit fails the call just when some run outlasts it, and otherwise changes nothing" (
+  chain: Chain,
+  runs: FewRuns,
+  seed: u64,
+) {
+  model = chain_model(chain)
+  unlimited = Options { runs, repeats: 3, max_steps: 1 << 56 }
+
+  var limited = Options { ..unlimited, max_steps: 1 }
+  while estimate(with_alarm(model, limited.max_steps), seed, unlimited) fails ScoreIsNan {} {
+    expect estimate(model, seed, limited) fails TooManySteps(e) and e.limit == limited.max_steps
+    limited.max_steps += 1
+  }
+
+  found = estimate(model, seed, unlimited) catch NoEstimate(without) {
+    expect estimate(model, seed, limited) fails NoEstimate(e) and e == without
+    return
+  }
+
+  expect estimate(model, seed, limited) == found
+}
+
 test "an example replays by hand from its numbers, and reaches the event" (seed: u64) {
   model = walk(0.4, 12)
   found = estimate(model, seed, Options { runs: 60, repeats: 2, examples: 5 })
@@ -342,5 +389,5 @@ test "no two of very many repeats share a random number" {
 }
 
 test "the defaults are the ones that README.md gives" {
-  expect Options {} == Options { runs: 1_000, repeats: 20, examples: 3 }
+  expect Options {} == Options { runs: 1_000, repeats: 20, examples: 3, max_steps: 10_000_000 }
 }

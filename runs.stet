@@ -18,6 +18,16 @@ ScoreIsNan is Shown {
   fn text(self) -> Text { "the model's score was NaN, so its runs can't be ranked" }
 }
 
+// A run was still running after this many steps from the starting state.
+pub data TooManySteps { limit: Size }
+
+TooManySteps is Shown {
+  fn text(self) -> Text {
+    "a run was still going after {@limit.with_noun("step", "steps")}: check the model's stopping "
+      + "condition, or raise `max_steps`"
+  }
+}
+
 // A stretch of a path whose random numbers all came from one generator.
 pub type Leg { seed: u64, steps: Size = 0 }
 
