@@ -3,7 +3,6 @@
 ## Open questions
 - **What is the estimate when all runs die out in only some of the repeats?** SPEC.md says that dying out is reported and is never proof of impossibility. Such a repeat is reported as having died out, and counts as 0 in the mean and the spread, because leaving it out would make the estimate too high. If no repeat reaches the event, there is no estimate at all.
 - **Should an estimate be refused if some repeats fall below 2.2e-308?** They count as 0, and the summary mentions them. So a true 2.2e-308 comes out as about 1.3e-308, and for a far smaller one `NoEstimate` suggests more runs, which can't help. The alternatives are to fail, or to report logarithms.
-- **Should there be a limit on a run's steps?** There's none, so `estimate` never returns if a run doesn't stop. The alternative is an option that fails the call at a limit. Counting such a run as a miss would make the estimate too low.
 
 ## Rules that must always hold
 1. The estimate is right on average, however few runs I use and however poor my score is, to within 2.2e-308.
@@ -12,10 +11,12 @@
 4. Every example path reaches the event, and replays exactly from its recorded random numbers. It costs memory for those numbers, and `estimate` never holds a state for every step of a path.
 5. If all runs die out, I'm told so, and I'm never given a probability of 0.
 6. The spread comes from independent repeats, and the same seed gives me the same answer.
+7. No path goes beyond `max_steps`, and the limit never changes an answer: I get what any higher limit would give, or `TooManySteps`.
 
 ## Other rules
 - A run's score is the highest on its whole path, and not that of its last state.
 - A state that has stopped is never scored. The event beats every score, even an infinite one, and a miss adds nothing to its run's score.
+- A run that's still going after its last allowed step fails with `TooManySteps`, even if that state would score NaN.
 - The starting state is tested like any other. If it's at the event, the probability is 1, and if it has missed, every repeat dies out with no score.
 - Scores are tied only if they're exactly equal, and 0 equals -0.
 - No two examples have the same random numbers, so there can be fewer than were asked for. Two may still pass through the same states.

@@ -40,12 +40,12 @@ demo/main.stet is a slightly longer version, which draws the paths. Build it wit
 | `status` | The stopping condition: `:running`, `:reached` at the event, or `:missed`. |
 
 - They're named functions. To give one a setting, write `step: arrive_or_leave(_, _, rate)`.
-- **Every run has to stop,** or `estimate` never returns. For "within 1,000 steps", count the steps in the state, and return `:missed` when they run out.
+- **Every run has to stop** within `max_steps` steps, or `estimate` fails with `TooManySteps`. A run that's cut off never counts as a miss. For "within 1,000 steps", count the steps in the state, and return `:missed` when they run out.
 - **The score decides how good the estimate is.** The best one orders states by their chance of reaching the event. A poor one is still right on average, but most of its repeats are too low and a few are far too high, so with few repeats the standard error is too low as well. If the spread is as large as the probability, use more runs or a better score, and see whether the answer holds.
 - **A small spread doesn't show that the score is good.** If the likeliest way to the event is one that the score doesn't lead toward, such as a single rare jump, every repeat can miss it, and they'll agree closely on an answer that's far too low.
 
 ## The answer
-`odds.estimate(model, seed, odds.Options { runs: 1_000, repeats: 20, examples: 3 })` shows the defaults. There have to be at least 2 runs and 2 repeats. The repeats share the machine's cores, and the same arguments give the same answer. A repeat makes up to about `runs * ln(1 / probability)` branches. The search keeps one state for each run, however long the paths are.
+`odds.estimate(model, seed, odds.Options { runs: 1_000, repeats: 20, examples: 3, max_steps: 10_000_000 })` shows the defaults. There have to be at least 2 runs and 2 repeats, and `max_steps` is at least 1. The repeats share the machine's cores, and the same arguments give the same answer. A repeat makes up to about `runs * ln(1 / probability)` branches. The search keeps one state for each run, however long the paths are.
 
 | In the result | What it is |
 |-|-|
@@ -56,9 +56,15 @@ demo/main.stet is a slightly longer version, which draws the paths. Build it wit
 | `summary.died_out()` | The number of repeats that died out. |
 | `examples` | Paths that reached the event, each as the `numbers` that replay it, at 8 bytes a step. They come from different repeats while there are enough. They illustrate the event, and aren't an exact sample of the ways to it. |
 
-If no repeat reaches the event, `estimate` fails with `NoEstimate`, which says how each ended. **That doesn't show that the event is impossible.** A score of NaN fails with `ScoreIsNan`.
+| Failure | When |
+|-|-|
+| `NoEstimate { repeats }` | No repeat reached the event. It holds how each ended. **That doesn't show that the event is impossible.** |
+| `TooManySteps { limit }` | A run was still running after `max_steps` steps. They're counted from the starting state, so they include those that a branch shares with its ancestors. A call that doesn't fail this way gives what any higher limit would. |
+| `ScoreIsNan` | A running state's score was NaN. |
 
-A path has one 64-bit number for each step, and the step's generator is `random.new(number)`. `model.replay(numbers)` returns the states, or fails with `StoppedEarly` if the run stops with numbers left over.
+If several repeats fail with `TooManySteps` or `ScoreIsNan`, you get the failure of the earliest in the repeats' order.
+
+A path has one 64-bit number for each step, and the step's generator is `random.new(number)`. `model.replay(numbers)` returns the states, or fails with `StoppedEarly` if the run stops with numbers left over. It has no limit on steps.
 
 `replay` keeps a copy of the state for every step, which for a long path and a large state can be gigabytes. To walk an example without keeping its states, take one step at a time:
 
@@ -80,9 +86,10 @@ For every model:
 For every model whose state is an Int, whatever its three functions are:
 - **Scores.** In every round, each run is ranked exactly once, by the highest score that the model gives a state on its whole path, or as having reached the event.
 - **Ties.** A round that doesn't end the repeat replaces every run that's tied for the worst, and leaves the others' paths alone. Each replacement follows a better run up to that run's first state beyond the worst score.
+- **Steps.** In every round, each run's whole path really stops within `max_steps`, so none is cut off and counted as a miss, and no example is longer. Playing a run fails with `TooManySteps` only if that run is still going after its last allowed step.
 - **Endings.** A repeat gives an estimate exactly when every run has reached the event, and that estimate is from 2.2e-308 to 1. It dies out exactly when all its runs are tied short of the event, and reports that score. It's `:too_small` only when the share that really survived a round takes it below 2.2e-308.
 - **The answer.** The repeats in a summary or a `NoEstimate` are the endings that were really played, in order. Each had as many runs as were asked for, and used `random.stream(seed, index)`. So no ending depends on the number of repeats or examples. The probability and the spread are worked out from those same repeats, by arithmetic that's only tested.
-- **Failures.** `estimate` fails with `NoEstimate` only if no repeat reached the event, and with `ScoreIsNan` only if the model scores some running state as NaN.
+- **Failures.** `estimate` fails with `NoEstimate` only if no repeat reached the event, and with `ScoreIsNan` only if the model scores some running state as NaN. It fails with `TooManySteps` only if some path of the model is longer than `max_steps`, and that's the limit that it reports.
 - **Examples.** Each one's numbers replay to the event, with no stop on the way. That's proved of the search's own records, and doesn't rely on the check below. An estimate has no more examples than were asked for, and at least one if any were.
 - **Replays.** A replay begins at the start, and takes one step for each number, with `random.new(number)`. It fails exactly when the run stops with numbers left over, and says after how many steps.
 
@@ -93,6 +100,7 @@ For every model whose state is an Int, whatever its three functions are:
 **Only tested:**
 - That the estimate is right on average. It's compared with exact answers, down to two runs and with misleading scores.
 - That each survivor is equally likely to be a parent, that every run, branch and repeat has random numbers of its own, and that each of a seed's low 64 bits counts.
+- That a call fails with `TooManySteps` just when one of its own runs is too long, that the limit otherwise changes nothing, and that the earliest repeat's failure is the one that's given.
 - That a repeat does nothing between its rounds, and that a state which has stopped is never scored.
 - That no two examples have the same numbers, that they come from different repeats, and that there are as many as were asked for when there are enough.
 - That a call never holds a state for each step of a path, and that test/memory.stet's long examples of a large state stay under 100 MB.

@@ -19,6 +19,11 @@ pub spec fn can_score_nan<State: Owned + Copy>(model: Model<State>) -> Bool {
   any state: State { scores_nan(model, state) }
 }
 
+// Whether some random numbers keep the model running for more than this many steps.
+pub spec fn can_outlast<State: Owned + Copy>(model: Model<State>, steps: Int) -> Bool {
+  any course: Course { course.outlasts(model, steps) }
+}
+
 // A run's random numbers: those that it shares with its parent, and then all of a seed's.
 pub spec data Course { shared: List<u64>, seed: u64 }
 
@@ -47,6 +52,11 @@ pub spec fn Course.progress<State: Owned + Copy>(
   steps: Int,
 ) -> Progress {
   progress_of(model, @state(model, steps))
+}
+
+// Whether the run hasn't stopped, even after this many steps.
+pub spec fn Course.outlasts<State: Owned + Copy>(self, model: Model<State>, steps: Int) -> Bool {
+  every at in 0..steps + 1 { model.status(@state(model, at)) == :running }
 }
 
 // Whether each state before this many steps is still running, with a score not beyond the level.

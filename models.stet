@@ -11,7 +11,7 @@ pub data Model<State: Owned + Copy> {
   step: fn(edit State, edit random.Rng),
   // Higher is closer to the event. It's only asked of states that are still running.
   score: fn(State) -> F64,
-  // Every run has to stop sooner or later.
+  // Every run has to stop within the options' `max_steps`.
   status: fn(State) -> Status,
 }
 

@@ -5,7 +5,7 @@ pub module
 
 import parallel
 import random
-import ./courses { can_score_nan }
+import ./courses { can_outlast, can_score_nan }
 import ./examples
 import ./models
 import ./runs { Leg, numbers_in }
@@ -63,16 +63,17 @@ pub fn estimate<State: Owned + Copy>(
 
   // What's reported, with or without an estimate, is how the repeats really ended.
   claim if succeeds {
-    were_played(result.summary.repeats, model, seed, options.runs)
+    were_played(result.summary.repeats, model, seed, options.runs, options.max_steps)
   }
 
   claim if fails NoEstimate { repeats } {
     repeats.size == options.repeats
-      and were_played(repeats, model, seed, options.runs)
+      and were_played(repeats, model, seed, options.runs, options.max_steps)
       and every repeat in repeats { repeat is not :reached(_) }
   }
 
   claim if fails ScoreIsNan {} { can_score_nan(model) }
+  claim if fails TooManySteps { limit } { limit == options.max_steps and can_outlast(model, limit) }
 
   // The probability and its spread are those of the repeats that are reported with them.
   claim if succeeds {
@@ -88,9 +89,18 @@ pub fn estimate<State: Owned + Copy>(
 // All that's kept of a repeat once its runs are gone.
 type Outcome { repeat: Repeat, paths: List<List<Leg>> }
 
-spec fn Outcome.has_examples<State: Owned + Copy>(self, model: Model<State>, wanted: Size) -> Bool {
-  @paths.is_empty() == (wanted == 0 or @repeat is not :reached(_))
-    and every legs in @paths { model.leads_to_event(numbers_in(legs)) }
+// A repeat's outcome, or else its failure.
+type Attempt = ended(Outcome) | score_is_nan | too_many_steps
+
+spec fn Outcome.has_examples<State: Owned + Copy>(
+  self,
+  model: Model<State>,
+  wanted: Size,
+  max_steps: Size,
+) -> Bool {
+  @paths.is_empty() == (wanted == 0 or @repeat is not :reached(_)) and every legs in @paths {
+    model.leads_to_event(numbers_in(legs)) and numbers_in(legs).size <= max_steps
+  }
 }
 
 fn play_repeats<State: Owned + Copy>(
@@ -98,16 +108,19 @@ fn play_repeats<State: Owned + Copy>(
   seed: i128,
   options: Options,
 ) -> List<Outcome> {
-  claim if fails { can_score_nan(model) }
+  claim if fails ScoreIsNan {} { can_score_nan(model) }
+  claim if fails TooManySteps { limit } { limit == options.max_steps and can_outlast(model, limit) }
   claim if succeeds { result.size == options.repeats }
   claim if succeeds {
     every index, outcome in result {
-      ends_as(outcome.repeat, model, options.runs, random.stream(seed, index))
+      ends_as(outcome.repeat, model, options.runs, options.max_steps, random.stream(seed, index))
     }
   }
 
   claim if succeeds {
-    every outcome in result { outcome.has_examples(model, options.examples) }
+    every outcome in result {
+      outcome.has_examples(model, options.examples, options.max_steps)
+    }
   }
 
   var outcomes = List<Outcome>()
@@ -118,10 +131,21 @@ fn play_repeats<State: Owned + Copy>(
     // A proof can't follow a parallel pass that may fail, so the failure is passed on afterward.
     played = parallel.filled_by(batch_size(done, options.repeats - done, wanted), at => {
       rng = random.stream(seed, done + at)
-      some(play_repeat(model, options.runs, wanted, rng)) catch ScoreIsNan {} { none }
+      Attempt.ended(play_repeat(model, options.runs, options.max_steps, wanted, rng)) catch e {
+        match e {
+          ScoreIsNan(_) => :score_is_nan
+          TooManySteps(_) => :too_many_steps
+        }
+      }
     })
 
-    for outcome in take played { outcomes.push(outcome else fail ScoreIsNan {}) }
+    for attempt in take played {
+      match take attempt {
+        :ended(outcome) => outcomes.push(outcome)
+        :score_is_nan => fail ScoreIsNan {}
+        :too_many_steps => fail TooManySteps { limit: options.max_steps }
+      }
+    }
   }
 
   outcomes
@@ -139,14 +163,16 @@ fn batch_size(done: Size, left: Size, wanted: Size) -> Size {
 fn play_repeat<State: Owned + Copy>(
   model: Model<State>,
   size: RunCount,
+  max_steps: Size,
   wanted: Size,
   take rng: random.Rng,
 ) -> Outcome {
-  claim if fails { can_score_nan(model) }
-  claim if succeeds { ends_as(result.repeat, model, size, old rng) }
-  claim if succeeds { result.has_examples(model, wanted) }
+  claim if fails ScoreIsNan {} { can_score_nan(model) }
+  claim if fails TooManySteps { .. } { can_outlast(model, max_steps) }
+  claim if succeeds { ends_as(result.repeat, model, size, max_steps, old rng) }
+  claim if succeeds { result.has_examples(model, wanted, max_steps) }
 
-  var population = Population.new(model, size, rng)
+  var population = Population.new(model, size, max_steps, rng)
   repeat = population.play(model)
   Outcome { repeat, paths: population.paths(model, if repeat is :reached(_) { wanted } else { 0 }) }
 }
@@ -157,18 +183,22 @@ spec fn were_played<State: Owned + Copy>(
   model: Model<State>,
   seed: i128,
   size: RunCount,
+  max_steps: Size,
 ) -> Bool {
-  every index, repeat in repeats { ends_as(repeat, model, size, random.stream(seed, index)) }
+  every index, repeat in repeats {
+    ends_as(repeat, model, size, max_steps, random.stream(seed, index))
+  }
 }
 
 spec fn ends_as<State: Owned + Copy>(
   repeat: Repeat,
   model: Model<State>,
   size: RunCount,
+  max_steps: Size,
   rng: random.Rng,
 ) -> Bool {
   opaque
-  ending_of(model, size, rng) returns ending and identical(ending, repeat)
+  ending_of(model, size, max_steps, rng) returns ending and identical(ending, repeat)
 }
 
 // How a repeat ends, for claims. `play_repeat` doesn't call it, so that they check what that passes
@@ -176,8 +206,9 @@ spec fn ends_as<State: Owned + Copy>(
 fn ending_of<State: Owned + Copy>(
   model: Model<State>,
   size: RunCount,
+  max_steps: Size,
   take rng: random.Rng,
 ) -> Repeat {
-  var population = Population.new(model, size, rng)
+  var population = Population.new(model, size, max_steps, rng)
   population.play(model)
 }

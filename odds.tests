@@ -1,7 +1,7 @@
 import math
 import tasks
 import ./runs { numbers_of }
-import ./samples { Chain, Small, chain_model, chain_odds, ladder, walk }
+import ./samples { Chain, Small, chain_model, chain_odds, ladder, no_limit, walk }
 
 // The gambler's ruin formula.
 fn walk_odds(up: F64, top: Int) -> F64 {
@@ -124,6 +124,65 @@ test "a score of NaN is refused, even if only a few repeats meet it" {
   expect estimate(model, 1, Options { runs: 2, repeats: 500 }) fails ScoreIsNan {}
 }
 
+test "the limit counts a branch's whole path, and allows its last step" {
+  climb = ladder(0.5, 60)
+  found = estimate(climb, 1, Options { max_steps: 60 })
+  expect "{found.summary}" == "8.719e-19 with a standard error of 5.3e-20, from 20 repeats"
+  expect found == estimate(climb, 1)
+  expect found.examples.map(example => example.numbers.size) == [60, 60, 60]
+  expect estimate(climb, 1, Options { max_steps: 59 }) fails TooManySteps { limit: 59 }
+}
+
+fn missed_at_five(count: Int) -> Status {
+  if count == 5 { :missed } else { :running }
+}
+
+fn count_up(edit count: Int, edit _: random.Rng) { count += 1 }
+
+test "a run may miss on its last allowed step, but one that's cut off isn't a miss" {
+  counter = Model { ..walk(1.0, 9), start: 0, step: count_up, status: missed_at_five }
+  expect estimate(counter, 1, Options { max_steps: 5 }) fails NoEstimate { repeats }
+    and repeats == List.filled(20, Repeat.died_out(4.0))
+
+  expect estimate(counter, 1, Options { max_steps: 4 }) fails TooManySteps { limit: 4 }
+}
+
+test "a run that's still going after its last step is too long, whatever it would score" {
+  model = Model { ..ladder(1.0, 30), score: nan_near_the_top }
+  expect estimate(model, 1, Options { max_steps: 24 }) fails TooManySteps { limit: 24 }
+  expect estimate(model, 1, Options { max_steps: 25 }) fails ScoreIsNan {}
+}
+
+// From 1, it usually goes to the event at 30. But it may go to 25 or to 2, and stay there.
+fn rarely_stick(edit position: Int, edit rng: random.Rng, one_in: Int) {
+  if position != 1 { return }
+  position = if rng.below(one_in) > 0 { 30 } else if rng.chance(0.5) { 25 } else { 2 }
+}
+
+test "of several repeats that fail, the earliest gives its failure" {
+  one_in = each(3, 2_000)
+  model = Model { ..walk(1.0, 30), step: rarely_stick(_, _, one_in), score: nan_near_the_top }
+  options = Options { runs: 2, repeats: 8_000, examples: each(3, 50), max_steps: 3 }
+  var seen = Set<Text>()
+  for seed in 0..12 {
+    earliest = first_failure(model, seed, options) else panic("no repeat failed")
+    expect estimate(model, seed, options) fails e and "{e}" == earliest
+    seen.add(earliest)
+  }
+
+  expect seen.size == 2
+}
+
+// Plays one repeat at a time, and returns the text of the first failure.
+fn first_failure(model: Model<Int>, seed: Int, options: Options) -> Text? {
+  for index in 0..options.repeats {
+    rng = random.stream(seed, index)
+    _ = ending_of(model, options.runs, options.max_steps, rng) catch e { return "{e}" }
+  }
+
+  none
+}
+
 // A model's state, with the number of steps on the whole path to it.
 data Timed { state: Int, steps: Int }
 
@@ -155,7 +214,7 @@ test "a limit fails the call just when some run outlasts it, and otherwise chang
   seed: u64,
 ) {
   model = chain_model(chain)
-  unlimited = Options { runs, repeats: 3, max_steps: 1 << 56 }
+  unlimited = Options { runs, repeats: 3, max_steps: no_limit }
 
   var limited = Options { ..unlimited, max_steps: 1 }
   while estimate(with_alarm(model, limited.max_steps), seed, unlimited) fails ScoreIsNan {} {
@@ -284,7 +343,8 @@ test "a call needs memory for its runs' states and its examples' numbers, and no
 fn all_paths_in_turn(model: Model<Int>, seed: u64, options: Options) -> List<List<u64>> {
   var paths = List<(Int, List<u64>)>()
   for index in 0..options.repeats {
-    var population = Population.new(model, options.runs, random.stream(seed, index))
+    var population =
+      Population.new(model, options.runs, options.max_steps, random.stream(seed, index))
     if population.play(model) is not :reached(_) { continue }
     for turn, legs in population.paths(model, options.runs) { paths.push((turn, numbers_of(legs))) }
   }

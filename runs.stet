@@ -36,6 +36,8 @@ pub type Run<State: Owned + Copy> {
   // The path up to the checkpoint: the legs that it shares with its ancestors, and then its own.
   inherited: List<Leg>,
   own: Leg,
+  // The steps in all the inherited legs.
+  inherited_steps: Size = 0,
   // The generator of its own leg, as it stands at the checkpoint.
   numbers: random.Rng,
 }
@@ -46,28 +48,37 @@ pub fn Run.new(take start: State, seed: u64) -> Run<State> {
   Run { checkpoint: start, inherited: [], own: Leg { seed }, numbers: random.new(seed) }
 }
 
-// Plays the run to its end, and returns the best progress that it makes.
-pub fn Run.best(self, model: Model<State>) -> Progress {
-  claim if fails { can_score_nan(model) }
-  claim if succeeds and @is_on_course(model) and @is_at_record(model) {
-    @course().has_best(model, result)
+// Plays the run to its end, and returns the best progress that it makes. Every run is played here
+// first, and other code only retraces its steps, so this is the one place that needs the limit.
+pub fn Run.best(self, model: Model<State>, max_steps: Size) -> Progress {
+  spec course = @course()
+  spec is_sound = @is_on_course(model) and @is_at_record(model) and @position() <= max_steps
+
+  claim if fails ScoreIsNan {} { can_score_nan(model) }
+  claim if fails TooManySteps { limit } { limit == max_steps }
+  claim if fails TooManySteps { .. } and is_sound { course.outlasts(model, max_steps) }
+  claim if succeeds and is_sound {
+    course.has_best(model, result) and not course.outlasts(model, max_steps)
   }
 
   var state = copy @checkpoint, numbers = copy @numbers, best = Progress.missed
-  spec course = @course()
-  spec var steps = @position()
-  spec is_sound = @is_on_course(model) and @is_at_record(model)
+  var steps = @steps()
   loop {
-    invariant steps >= @position()
+    invariant if is_sound { @position() <= steps <= max_steps }
     invariant if is_sound {
       identical(state, course.state(model, steps))
         and identical(numbers, generator(course.seed, steps - course.shared.size))
     }
 
-    invariant if steps == @position() { best is :missed }
+    invariant if is_sound and steps == @position() { best is :missed }
     invariant if is_sound and steps > @position() { course.stays_within(model, best, steps) }
     invariant if is_sound and steps > @position() {
       any at in 0..steps { course.progress(model, at) == best }
+    }
+
+    // Counting such a run as a miss would make the estimate too low.
+    if steps >= max_steps and model.status(state) == :running {
+      fail TooManySteps { limit: max_steps }
     }
 
     now = progress(model, state)
@@ -78,7 +89,7 @@ pub fn Run.best(self, model: Model<State>) -> Progress {
     }
 
     model.take_step(edit state, numbers.next())
-    spec steps += 1
+    steps += 1
   }
 }
 
@@ -98,6 +109,7 @@ pub fn Run.branch(edit self, model: Model<State>, level: Progress, seed: u64) ->
     result.course().branches_from(course, model, level) and result.course().seed == seed
   }
 
+  claim if succeeds and is_sound { course.outlasts(model, result.position() - 1) }
   claim if succeeds and is_sound {
     @can_branch(model, level) and result.can_branch(model, level) and result.is_at_record(model)
   }
@@ -114,7 +126,7 @@ pub fn Run.branch(edit self, model: Model<State>, level: Progress, seed: u64) ->
     @advance(model)
   }
 
-  child = Run { ..Run.new(@checkpoint, seed), inherited: @legs() }
+  child = Run { ..Run.new(@checkpoint, seed), inherited: @legs(), inherited_steps: @steps() }
   prove child.position() == @position()
   prove every at in 0..@position() + 1 { child.course().numbers(at) == course.numbers(at) }
   prove if is_sound { child.course().first_beats(model, level, @position()) }
@@ -127,6 +139,7 @@ pub fn Run.finish(take self, model: Model<State>) -> List<Leg> {
   spec has_reached = (old self).has_reached(model)
 
   claim if has_reached { model.leads_to_event(numbers_in(result)) }
+  claim if has_reached { course.outlasts(model, numbers_in(result).size - 1) }
 
   while model.status(@checkpoint) == :running {
     invariant @course() == course
@@ -168,6 +181,8 @@ fn Run.advance(edit self, model: Model<State>) {
   @own.steps += 1
 }
 
+fn Run.steps(self) -> Size { @inherited_steps + @own.steps }
+
 // An empty leg is left out, so that two runs with the same path have the same legs.
 fn Run.legs(self) -> List<Leg> {
   claim numbers_in(result) == @course().numbers(@position())
@@ -187,6 +202,7 @@ pub spec fn Run.position(self) -> Int { numbers_in(@inherited).size + @own.steps
 pub spec fn Run.is_on_course(self, model: Model<State>) -> Bool {
   identical(@checkpoint, @course().state(model, @position()))
     and identical(@numbers, generator(@own.seed, @own.steps))
+    and @inherited_steps == numbers_in(@inherited).size
 }
 
 // Whether the checkpoint hasn't gone past the run's first state beyond the level.

@@ -1,4 +1,4 @@
-import ./samples { walk }
+import ./samples { no_limit, walk }
 
 fn path_of(run: Run<Int>, model: Model<Int>) -> List<Int> {
   model.replay(numbers_of(run.finish(model)))
@@ -10,7 +10,7 @@ test "a run's best progress is that of its whole path" (seed: u64) {
   path = path_of(run, model)
   highest = path.max() else panic("a path has its start")
   expect path.last() == 0 or path.last() == 6
-  expect run.best(model) == if highest == 6 { :reached } else { :scored(F64(highest)) }
+  expect run.best(model, no_limit) == if highest == 6 { :reached } else { :scored(F64(highest)) }
 }
 
 test "a branch starts at its parent's first state beyond the level" (seed: u64) {
@@ -42,7 +42,15 @@ fn not_a_number(_: Int) -> F64 { F64.nan() }
 
 test "a score of NaN is refused, but a state that has stopped isn't scored" {
   model = Model { ..walk(0.5, 6), score: not_a_number }
-  expect Run.new(1, 0).best(model) fails ScoreIsNan {}
+  expect Run.new(1, 0).best(model, no_limit) fails ScoreIsNan {}
   expect "{ScoreIsNan {}}" == "the model's score was NaN, so its runs can't be ranked"
-  expect Run.new(0, 0).best(model) == :missed and Run.new(6, 0).best(model) == :reached
+  expect Run.new(0, 0).best(model, no_limit) == :missed
+    and Run.new(6, 0).best(model, no_limit) == :reached
+}
+
+test "a run that's too long is told the limit, and what to do about it" {
+  expect Run.new(1, 0).best(walk(1.0, 5_000), 1_500) fails TooManySteps(e)
+    and "{e}"
+      == "a run was still going after 1,500 steps: check the model's stopping condition, "
+        + "or raise `max_steps`"
 }

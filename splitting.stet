@@ -5,10 +5,10 @@
 part proofs/splitting
 
 import random
-import ./courses { Course, Steps, can_score_nan }
+import ./courses { Course, Steps, can_outlast, can_score_nan }
 import ./models { Model }
 import ./rankings { Entry, Progress, Ranking }
-import ./runs { Leg, Run, numbers_in }
+import ./runs { Leg, Run, ScoreIsNan, TooManySteps, numbers_in }
 
 // A dropped run needs another to branch from.
 pub type RunCount = Size where it >= 2
@@ -26,27 +26,32 @@ pub type Repeat =
 pub type Population<State: Owned + Copy> {
   runs: List<Run<State>>,
   ranking: Ranking,
+  pub readonly max_steps: Size,
   rng: random.Rng,
 }
 
 pub fn Population.new(
   model: Model<State>,
   size: RunCount,
+  max_steps: Size,
   take rng: random.Rng,
 ) -> Population<State> {
-  claim if fails { can_score_nan(model) }
+  claim if fails ScoreIsNan {} { can_score_nan(model) }
+  claim if fails TooManySteps { .. } { can_outlast(model, max_steps) }
   claim if succeeds { result.is_ready() and result.ranking.weight == 1.0 }
   claim if succeeds { result.runs.size == size and result.is_sound(model) }
+  claim if succeeds { result.max_steps == max_steps }
 
-  var population = Population<State> { runs: [], ranking: Ranking.new(), rng }
+  var population = Population<State> { runs: [], ranking: Ranking.new(), max_steps, rng }
   for at in 0..size {
     invariant population.runs.size == at
     invariant ranks_each_once(population.ranking.entries(), at)
     invariant are_true_scores(population.ranking.entries(), population.runs, model)
+    invariant all_stop_within(population.runs, model, max_steps)
     invariant every run in population.runs { run.is_on_course(model) and run.position() == 0 }
 
     run = Run.new(model.start, population.rng.next())
-    population.ranking.add(Entry { run: at, best: run.best(model) })
+    population.ranking.add(Entry { run: at, best: run.best(model, max_steps) })
     population.runs.push(run)
   }
 
@@ -59,7 +64,8 @@ pub fn Population.play(edit self, model: Model<State>) -> Repeat {
 
   spec was_sound = (old self).is_sound(model)
 
-  claim if fails { can_score_nan(model) }
+  claim if fails ScoreIsNan {} { can_score_nan(model) }
+  claim if fails TooManySteps { .. } and was_sound { can_outlast(model, @max_steps) }
   claim if succeeds { @has_ended_as(result) }
   claim if succeeds and was_sound { @paths_agree_with(model, result) }
   claim if succeeds { @runs.size == old @runs.size }
@@ -81,7 +87,8 @@ fn Population.play_round(edit self, model: Model<State>) -> Repeat? {
   spec all_reached = every entry in before { entry.best is :reached }
   spec all_tied = every entry in before { entry.best == (old @ranking).worst() }
 
-  claim if fails { can_score_nan(model) }
+  claim if fails ScoreIsNan {} { can_score_nan(model) }
+  claim if fails TooManySteps { .. } and was_sound { can_outlast(model, @max_steps) }
   claim if succeeds { (result is some(:reached(_))) == all_reached }
   claim if succeeds {
     (result is some(:died_out(_))) == (all_tied and not all_reached)
@@ -147,13 +154,16 @@ fn Population.refill(edit self, model: Model<State>, level: Progress, dropped: [
   spec was_sound = ranks_each_once(parents + dropped, old @runs.size)
     and are_true_scores(parents, old @runs, model)
     and (every parent in parents { level.is_behind(parent.best) })
+    and all_stop_within(old @runs, model, old @max_steps)
     and every run in old @runs { run.can_branch(model, level) }
 
-  claim if fails { can_score_nan(model) }
+  claim if fails ScoreIsNan {} { can_score_nan(model) }
+  claim if fails TooManySteps { .. } and was_sound { can_outlast(model, @max_steps) }
   claim if succeeds { @ranking.entries().size == parents.size + dropped.size }
   claim @runs.size == old @runs.size and identical(@ranking.weight, old @ranking.weight)
   claim if succeeds and was_sound { ranks_each_once(@ranking.entries(), @runs.size) }
   claim if succeeds and was_sound { are_true_scores(@ranking.entries(), @runs, model) }
+  claim if succeeds and was_sound { all_stop_within(@runs, model, @max_steps) }
   claim if succeeds and was_sound {
     every run in @runs { run.can_branch(model, level) }
   }
@@ -180,6 +190,7 @@ fn Population.refill(edit self, model: Model<State>, level: Progress, dropped: [
     }
 
     invariant if was_sound { are_true_scores(branches, @runs, model) }
+    invariant if was_sound { all_stop_within(@runs, model, @max_steps) }
     invariant if was_sound {
       every branch in branches { level.is_behind(branch.best) }
     }
@@ -191,8 +202,10 @@ fn Population.refill(edit self, model: Model<State>, level: Progress, dropped: [
     }
 
     parent = survivors[@rng.below(survivors.size)].run
+    prove if was_sound { not @runs[parent].course().outlasts(model, @max_steps) }
     branch = @runs[parent].branch(model, level, @rng.next())
-    branches.push(Entry { run: entry.run, best: branch.best(model) })
+    prove if was_sound { branch.position() <= @max_steps }
+    branches.push(Entry { run: entry.run, best: branch.best(model, @max_steps) })
     @runs[entry.run] = branch
   }
 
@@ -207,8 +220,14 @@ fn Population.refill(edit self, model: Model<State>, level: Progress, dropped: [
 
 // Returns the paths of the runs, without copies, until it has as many as are wanted.
 pub fn Population.paths(self, model: Model<State>, wanted: Size) -> List<List<Leg>> {
-  claim if every run in @runs { run.has_reached(model) } {
+  spec all_reached = every run in @runs { run.has_reached(model) }
+
+  claim if all_reached {
     every legs in result { model.leads_to_event(numbers_in(legs)) }
+  }
+
+  claim if all_reached and all_stop_within(@runs, model, @max_steps) {
+    every legs in result { numbers_in(legs).size <= @max_steps }
   }
 
   claim result.is_empty() == (wanted == 0 or @runs.is_empty())
@@ -246,12 +265,13 @@ pub spec fn Population.is_sound(self, model: Model<State>) -> Bool {
   @is_ready()
     and ranks_each_once(@ranking.entries(), @runs.size)
     and are_true_scores(@ranking.entries(), @runs, model)
+    and all_stop_within(@runs, model, @max_steps)
     and every run in @runs { run.can_branch(model, @ranking.worst()) }
 }
 
 // What an ending says about the runs' whole paths.
 pub spec fn Population.paths_agree_with(self, model: Model<State>, ending: Repeat) -> Bool {
-  match ending {
+  all_stop_within(@runs, model, @max_steps) and match ending {
     :reached(_) => every run in @runs { run.has_reached(model) }
     :died_out(some(score)) => not score.is_nan()
       and every run in @runs { run.course().has_best(model, :scored(score)) }
@@ -274,6 +294,14 @@ spec fn are_true_scores<State: Owned + Copy>(
   every entry in entries {
     entry.run < runs.size and runs[entry.run].course().has_best(model, entry.best)
   }
+}
+
+spec fn all_stop_within<State: Owned + Copy>(
+  runs: [Run<State>],
+  model: Model<State>,
+  steps: Int,
+) -> Bool {
+  every run in runs { not run.course().outlasts(model, steps) }
 }
 
 spec fn keeps_courses<State: Owned + Copy>(

@@ -1,8 +1,8 @@
 import ./runs { numbers_of }
-import ./samples { Chain, Small, chain_model, chain_odds, ladder, walk }
+import ./samples { Chain, Small, chain_model, chain_odds, ladder, no_limit, walk }
 
 fn played(model: Model<Int>, size: RunCount, seed: u64) -> Repeat {
-  var population = Population.new(model, size, random.new(seed))
+  var population = Population.new(model, size, no_limit, random.new(seed))
   population.play(model)
 }
 
@@ -23,7 +23,7 @@ test "with a flat score, the estimate is just the share of runs that reached the
   seed: u64,
 ) {
   model = Model { ..walk(0.5, 2), score: flat }
-  var population = Population.new(model, 64, random.new(seed))
+  var population = Population.new(model, 64, no_limit, random.new(seed))
   hits = population.runs.count(run => plain_path(run, model).last() == 2)
   expect population.play(model) == :reached(F64(hits) / 64.0)
 }
@@ -32,7 +32,7 @@ test "a repeat goes on from a few survivors, however many runs are dropped at on
   model = walk(0.0005, 2)
   var seen = Set<Int>()
   for seed in 0..20 {
-    var population = Population.new(model, 2_048, random.new(seed))
+    var population = Population.new(model, 2_048, no_limit, random.new(seed))
     hits = population.runs.count(run => plain_path(run, model).last() == 2)
     expect population.play(model)
       == if hits == 0 { :died_out(1.0) } else { :reached(F64(hits) / 2_048.0) }
@@ -66,7 +66,7 @@ test "an estimate is too small just when it's below 2.2e-308" {
   limit = 2.2250738585072014e-308
   var seen = Set<Int>()
   for seed in 0..20 {
-    var population = Population.new(model, 16, random.new(seed))
+    var population = Population.new(model, 16, no_limit, random.new(seed))
     population.ranking = halved(1_021, population.ranking.entries())
     hits = population.runs.count(run => plain_path(run, model).last() == 2)
     expect population.play(model)
@@ -94,7 +94,7 @@ type FewRuns = Int where 2 <= it <= 6
 
 test "each round does what the rules say of whole paths" (chain: Chain, size: FewRuns, seed: u64) {
   model = chain_model(chain)
-  var population = Population.new(model, size, random.new(seed)), weight = 1.0
+  var population = Population.new(model, size, no_limit, random.new(seed)), weight = 1.0
   loop {
     numbers = population.runs.map(run => plain_numbers(run, model))
     scores = numbers.map(path => model.replay(path).map(state => plain_score(chain, state)))
@@ -134,7 +134,7 @@ test "each round does what the rules say of whole paths" (chain: Chain, size: Fe
 
 test "a repeat is its rounds, with nothing done between them" {
   model = ladder(0.5, 6)
-  var whole = Population.new(model, each(2, 10_000), random.new(1))
+  var whole = Population.new(model, each(2, 10_000), no_limit, random.new(1))
   var by_rounds = copy whole, ending: Repeat? = none
   while ending is none { ending = by_rounds.play_round(model) }
   expect whole.play(model) == ending
@@ -145,7 +145,7 @@ test "each survivor is as likely as any other to be a parent" {
   model = ladder(0.95, 1_000)
   var chosen = [0, 0, 0]
   for seed in 0..3_000 {
-    var population = Population.new(model, 4, random.new(seed))
+    var population = Population.new(model, 4, no_limit, random.new(seed))
     paths = population.runs.map(run => plain_numbers(run, model))
     by_height = List.filled_by(4, at => at).sorted_by(at => paths[at].size)
     if paths[by_height[0]].size == paths[by_height[1]].size { continue }
@@ -164,7 +164,7 @@ test "each survivor is as likely as any other to be a parent" {
 
 test "in a large population too, parents are spread evenly over the survivors" {
   model = ladder(0.5, 1_000)
-  var population = Population.new(model, 20_000, random.new(1))
+  var population = Population.new(model, 20_000, no_limit, random.new(1))
   survivors = population.runs.count(run => plain_numbers(run, model).size > 1)
   _ = population.play_round(model)
 
@@ -181,7 +181,7 @@ test "in a large population too, parents are spread evenly over the survivors" {
 test "no branch gets the random numbers of an earlier run, from any round" {
   // The event is out of reach, so every run ends with a fall of its own.
   model = ladder(0.5, 1_000)
-  var population = Population.new(model, 10_000, random.new(1))
+  var population = Population.new(model, 10_000, no_limit, random.new(1))
   var falls = Set<u64>(), made = 10_000
   for round in 1..=6 {
     paths = population.runs.map(run => plain_numbers(run, model))

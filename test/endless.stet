@@ -20,7 +20,10 @@ fn check_gives_up(options: Options) {
   start = Clock.monotonic()
   found = odds.estimate(buffer, 1, options) catch e {
     Console.print("after {Clock.monotonic() - start}: {e}")
-    if not "{e}".contains("10,000,000 steps") { fail Wrong { what: "it failed with {e}" } }
+    if e is not odds.TooManySteps { limit: 10_000_000 } {
+      fail Wrong { what: "it failed with {e}" }
+    }
+
     return
   }
 
