@@ -153,6 +153,11 @@ test "a run that's still going after its last step is too long, whatever it woul
   expect estimate(model, 1, Options { max_steps: 25 }) fails ScoreIsNan {}
 }
 
+test "a failure doesn't wait for all the later repeats" {
+  options = Options { repeats: 10_000_000, examples: each(0, 3, 50), max_steps: 1_000 }
+  expect estimate(walk(1.0, 5_000), 1, options) fails TooManySteps { limit: 1_000 }
+}
+
 // From 1, it usually goes to the event at 30. But it may go to 25 or to 2, and stay there.
 fn rarely_stick(edit position: Int, edit rng: random.Rng, one_in: Int) {
   if position != 1 { return }

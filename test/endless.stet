@@ -30,4 +30,7 @@ fn check_gives_up(options: Options) {
   fail Wrong { what: "it gave {found.summary}" }
 }
 
-fn main() { check_gives_up(Options {}) }
+fn main() {
+  check_gives_up(Options {})
+  check_gives_up(Options { runs: 10, repeats: 100_000 })
+}
