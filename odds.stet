@@ -151,13 +151,15 @@ fn play_repeats<State: Owned + Copy>(
   outcomes
 }
 
-// Returns how many repeats to play together. Each has to keep all the paths that are wanted, in
-// case the others die out. So while that's more than a few, the batches start small and double, and
-// each one's paths let the next keep fewer. The sizes affect only time and memory.
+// Returns how many repeats to play together. A failure has to wait for the rest of its batch, so
+// the batches start small and double. Each repeat also has to keep all the paths that are wanted,
+// in case the others die out. While that's more than a few, they start smaller still, and each
+// one's paths let the next keep fewer. The sizes affect only time and memory.
 fn batch_size(done: Size, left: Size, wanted: Size) -> Size {
   claim min(left, 1) <= result <= left
 
-  if wanted <= 4 { left } else { min(max(done, 32), left) }
+  smallest = if wanted <= 4 { 256 } else { 32 }
+  min(max(done, smallest), left)
 }
 
 fn play_repeat<State: Owned + Copy>(
