@@ -62,9 +62,7 @@ pub fn Run.best(self, model: Model<State>, max_steps: Size) -> Progress {
   }
 
   var state = copy @checkpoint, numbers = copy @numbers, best = Progress.missed
-  var steps = @steps()
-  loop {
-    invariant if is_sound { @position() <= steps <= max_steps }
+  for steps in @steps()..max_steps {
     invariant if is_sound {
       identical(state, course.state(model, steps))
         and identical(numbers, generator(course.seed, steps - course.shared.size))
@@ -76,11 +74,6 @@ pub fn Run.best(self, model: Model<State>, max_steps: Size) -> Progress {
       any at in 0..steps { course.progress(model, at) == best }
     }
 
-    // Counting such a run as a miss would make the estimate too low.
-    if steps >= max_steps and model.status(state) == :running {
-      fail TooManySteps { limit: max_steps }
-    }
-
     now = progress(model, state)
     if best.is_behind(now) { best = now }
     if now is not :scored(_) {
@@ -89,8 +82,17 @@ pub fn Run.best(self, model: Model<State>, max_steps: Size) -> Progress {
     }
 
     model.take_step(edit state, numbers.next())
-    steps += 1
   }
+
+  // It has taken its last allowed step. Counting it as a miss if it hasn't stopped would make the
+  // estimate too low.
+  if model.status(state) == :running { fail TooManySteps { limit: max_steps } }
+  if model.status(state) == :reached { best = :reached }
+  prove if is_sound {
+    course.ends_with_best(model, best, Steps { count: max_steps })
+  }
+
+  best
 }
 
 // Returns a run that follows this one up to its first state beyond the level, and from there has
