@@ -1,0 +1,69 @@
+// Runs the built package on events whose odds are near the smallest that an F64 can hold.
+import odds { Model, Options, Status }
+import random
+
+data Wrong { what: Text }
+
+fn up_or_down(edit position: Int, edit rng: random.Rng) {
+  position += if rng.chance(0.1) { 1 } else { -1 }
+}
+
+fn height(position: Int) -> F64 { F64(position) }
+
+fn between(position: Int, top: Int) -> Status {
+  if position >= top { :reached } else if position <= 0 { :missed } else { :running }
+}
+
+fn walk(top: Int) -> Model<Int> {
+  Model { start: 1, step: up_or_down, score: height, status: between(_, top) }
+}
+
+// From 0, it may jump to the event at -1. Otherwise it climbs until it falls to -2.
+fn jump_or_climb(edit rung: Int, edit rng: random.Rng) {
+  if rung == 0 {
+    rung = if rng.chance(0.01) { -1 } else { 1 }
+  } else {
+    rung = if rng.chance(0.5) { rung + 1 } else { -2 }
+  }
+}
+
+table climb_status(rung: Int) -> Status {
+  -1   => :reached
+  -2   => :missed
+  else => :running
+}
+
+fn check_gives(model: Model<Int>, options: Options, expected: Str) {
+  summary = odds.estimate(model, 1, options).summary
+  if "{summary}" != expected { fail Wrong { what: "it gave {summary}" } }
+}
+
+fn check_refuses(top: Int, too_small: Int) {
+  found = odds.estimate(walk(top), 1) catch e {
+    text = "{e}"
+    if not text.contains("fell below 2.2e-308 in {too_small}.") or text.contains("more runs") {
+      fail Wrong { what: "it failed with {text}" }
+    }
+
+    return
+  }
+
+  fail Wrong { what: "it gave {found.summary}" }
+}
+
+fn main() {
+  check_gives(
+    walk(320),
+    Options {},
+    "2.257e-305 with a standard error of 6.5e-306, from 20 repeats",
+  )
+  check_gives(
+    Model { start: 0, step: jump_or_climb, score: height, status: climb_status },
+    Options { runs: 100, repeats: 200 },
+    "0.009975 with a standard error of 0.0008, from 200 repeats; "
+      + "the estimate fell below 2.2e-308 in 72",
+  )
+
+  check_refuses(top: 323, too_small: 11)
+  check_refuses(top: 400, too_small: 20)
+}
