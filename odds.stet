@@ -75,6 +75,11 @@ pub fn estimate<State: Owned + Copy>(
   claim if fails ScoreIsNan {} { can_score_nan(model) }
   claim if fails TooManySteps { limit } { limit == options.max_steps and can_outlast(model, limit) }
 
+  // Putting back the most that the repeats which were too small could add would change no digit.
+  claim if succeeds and result.summary.repeats.has(:too_small) {
+    result.summary.probability + 2.2250738585072014e-308 == result.summary.probability
+  }
+
   // The probability and its spread are those of the repeats that are reported with them.
   claim if succeeds {
     summaries.summarize(result.summary.repeats) returns summed and identical(summed, result.summary)

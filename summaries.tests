@@ -53,6 +53,28 @@ test "the smallest estimate among many that died out still isn't 0" {
   expect summarize(repeats).probability > 0.0
 }
 
+type Halvings = Int where 940 <= it <= 1_030
+
+test "a probability is never too low because repeats were too small" (
+  first: Halvings,
+  others: List<Halvings>,
+) {
+  // Each repeat's true estimate is 1 halved so many times. The last is just too small.
+  halvings = [first] + others + [1_023]
+  repeats = halvings.map(times => {
+    if times <= 1_022 { Repeat.reached(0.5.powi(times)) } else { :too_small }
+  })
+
+  // These are 2 to the 900th times as large, so that none is lost.
+  true_mean = math.sum_of(halvings, times => 0.5.powi(times - 900)) / F64(halvings.size)
+  summary = summarize(repeats) catch _ {
+    expect true_mean * 0.5.powi(900) < 1e-290
+    return
+  }
+
+  expect (summary.probability * 2.0.powi(900) - true_mean).abs() <= 1e-14 * true_mean
+}
+
 test "if no repeat reaches the event, there's no probability" {
   repeats: List<Repeat> = [:died_out(3.0), :died_out(4.0)]
   expect summarize(repeats) fails NoEstimate { .. }
