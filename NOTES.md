@@ -1,17 +1,15 @@
 # Notes
 
-## Open questions
-- **What is the estimate when all runs die out in only some of the repeats?** SPEC.md says that dying out is reported and is never proof of impossibility. Such a repeat is reported as having died out, and counts as 0 in the mean and the spread, because leaving it out would make the estimate too high. If no repeat reaches the event, there is no estimate at all.
-- **Should an estimate be refused if some repeats fall below 2.2e-308?** They count as 0, and the summary mentions them. So a true 2.2e-308 comes out as about 1.3e-308, and for a far smaller one `NoEstimate` suggests more runs, which can't help. The alternatives are to fail, or to report logarithms.
-
 ## Rules that must always hold
-1. The estimate is right on average, however few runs I use and however poor my score is, to within 2.2e-308.
+1. The estimate is right on average, however few runs I use and however poor my score is.
 2. All runs tied for the worst score are dropped together, and no better run goes with them.
 3. The estimate uses the true number of runs dropped.
 4. Every example path reaches the event, and replays exactly from its recorded random numbers. It costs memory for those numbers, and `estimate` never holds a state for every step of a path.
 5. If all runs die out, I'm told so, and I'm never given a probability of 0.
 6. The spread comes from independent repeats, and the same seed gives me the same answer.
 7. No path goes beyond `max_steps`, and the limit never changes an answer: I get what any higher limit would give, or `TooManySteps`.
+8. I'm never given a probability that's too low, beyond rounding, because repeats fell below 2.2e-308.
+9. A repeat that dies out is reported, and counts as 0 in the mean and the spread. Leaving it out would make the estimate too high.
 
 ## Other rules
 - A run's score is the highest on its whole path, and not that of its last state.

@@ -52,13 +52,14 @@ demo/main.stet is a slightly longer version, which draws the paths. Build it wit
 | `summary.probability` | The mean of the repeats' estimates. It's never 0. |
 | `summary.spread` | Their sample standard deviation. |
 | `summary.standard_error` | How far off the mean is likely to be. |
-| `summary.repeats` | How each ended: `:reached(estimate)`, `:died_out(score)` if all its runs were tied short of the event, or `:too_small` if its estimate fell below 2.2e-308. The last two count as 0 in the mean, and the summary's text mentions them. That's fair for one that died out, but `:too_small` ones make the mean too low, by up to 2.2e-308. |
+| `summary.repeats` | How each ended: `:reached(estimate)`, `:died_out(score)` if all its runs were tied short of the event, or `:too_small` if its estimate fell below 2.2e-308. The last two count as 0 in the mean, and the summary's text mentions them. That's fair for one that died out. With a `:too_small` one, there's only a summary if what's lost is less than rounding. |
 | `summary.died_out()` | The number of repeats that died out. |
 | `examples` | Paths that reached the event, each as the `numbers` that replay it, at 8 bytes a step. They come from different repeats while there are enough. They illustrate the event, and aren't an exact sample of the ways to it. |
 
 | Failure | When |
 |-|-|
-| `NoEstimate { repeats }` | No repeat reached the event. It holds how each ended. **That doesn't show that the event is impossible.** |
+| `NoEstimate { repeats }` | Every repeat died out. It holds how each ended. **That doesn't show that the event is impossible.** |
+| `TooSmall { repeats }` | Some repeat was `:too_small`, and the mean with those counted as 0 is below 1e-290, or is 0. It holds how each ended. The event may be too rare to express, or the score may keep rising without leading to it. That doesn't show that it's impossible either. |
 | `TooManySteps { limit }` | A run was still running after `max_steps` steps. They're counted from the starting state, so they include those that a branch shares with its ancestors. A call that doesn't fail this way gives what any higher limit would. |
 | `ScoreIsNan` | A running state's score was NaN. |
 
@@ -81,15 +82,15 @@ A path that you save replays on a later Stet too, if the step draws only with `n
 ## What's proved
 For every model:
 - Of the scores that were recorded for the runs, all those tied for the worst are dropped together, and no others. The estimate is multiplied by the share that really survived.
-- The repeats are summed up as a probability if at least one of them reached the event, and otherwise as `NoEstimate`.
+- The repeats are summed up as `NoEstimate` exactly when all of them died out, as `TooSmall` only if one was `:too_small`, and otherwise as a probability. If one was `:too_small`, that probability is at least 1e-290.
 
 For every model whose state is an Int, whatever its three functions are:
 - **Scores.** In every round, each run is ranked exactly once, by the highest score that the model gives a state on its whole path, or as having reached the event.
 - **Ties.** A round that doesn't end the repeat replaces every run that's tied for the worst, and leaves the others' paths alone. Each replacement follows a better run up to that run's first state beyond the worst score.
 - **Steps.** In every round, each run's whole path really stops within `max_steps`, so none is cut off and counted as a miss, and no example is longer. Playing a run fails with `TooManySteps` only if that run is still going after its last allowed step.
 - **Endings.** A repeat gives an estimate exactly when every run has reached the event, and that estimate is from 2.2e-308 to 1. It dies out exactly when all its runs are tied short of the event, and reports that score. It's `:too_small` only when the share that really survived a round takes it below 2.2e-308.
-- **The answer.** The repeats in a summary or a `NoEstimate` are the endings that were really played, in order. Each had as many runs as were asked for, and used `random.stream(seed, index)`. So no ending depends on the number of repeats or examples. The probability and the spread are worked out from those same repeats, by arithmetic that's only tested.
-- **Failures.** `estimate` fails with `NoEstimate` only if no repeat reached the event, and with `ScoreIsNan` only if the model scores some running state as NaN. It fails with `TooManySteps` only if some path of the model is longer than `max_steps`, and that's the limit that it reports.
+- **The answer.** The repeats in a summary, a `NoEstimate` or a `TooSmall` are the endings that were really played, in order. Each had as many runs as were asked for, and used `random.stream(seed, index)`. So no ending depends on the number of repeats or examples. The probability and the spread are worked out from those same repeats, by arithmetic that's only tested. If a repeat was `:too_small`, the probability is at least 1e-290.
+- **Failures.** `estimate` fails with `NoEstimate` only if every repeat died out, with `TooSmall` only if one was `:too_small`, and with `ScoreIsNan` only if the model scores some running state as NaN. It fails with `TooManySteps` only if some path of the model is longer than `max_steps`, and that's the limit that it reports.
 - **Examples.** Each one's numbers replay to the event, with no stop on the way. That's proved of the search's own records, and doesn't rely on the check below. An estimate has no more examples than were asked for, and at least one if any were.
 - **Replays.** A replay begins at the start, and takes one step for each number, with `random.new(number)`. It fails exactly when the run stops with numbers left over, and says after how many steps.
 
@@ -105,5 +106,6 @@ For every model whose state is an Int, whatever its three functions are:
 - That no two examples have the same numbers, that they come from different repeats, and that there are as many as were asked for when there are enough.
 - That a call never holds a state for each step of a path, and that test/memory.stet's long examples of a large state stay under 100 MB.
 - That the paths kept during the search grow with the examples plus the repeats, and not with their product.
+- That a mean of 1e-290 or more is never refused as `TooSmall`, and that from there up, what `:too_small` repeats lose is less than rounding.
 - The arithmetic of the mean, the spread and the standard error, `summary.died_out()`, and the wording of summaries and failures.
 - That a separate program can add the package, be released and get the right answer (test/importer.sh).

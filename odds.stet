@@ -20,6 +20,7 @@ pub type Repeat = splitting.Repeat
 pub type Summary = summaries.Summary
 
 pub type NoEstimate = summaries.NoEstimate
+pub type TooSmall = summaries.TooSmall
 pub type ScoreIsNan = runs.ScoreIsNan
 pub type TooManySteps = runs.TooManySteps
 pub type StoppedEarly = models.StoppedEarly
@@ -43,7 +44,7 @@ pub fn estimate<State: Owned + Copy>(
   model: Model<State>,
   seed: i128,
   options: Options = Options {},
-) -> Estimate fails NoEstimate | ScoreIsNan | TooManySteps {
+) -> Estimate fails NoEstimate | TooSmall | ScoreIsNan | TooManySteps {
   claim if succeeds { result.summary.repeats.size == options.repeats }
   claim if succeeds { result.summary.repeats.any(repeat => repeat is :reached(_)) }
   claim if succeeds {
@@ -69,15 +70,21 @@ pub fn estimate<State: Owned + Copy>(
   claim if fails NoEstimate { repeats } {
     repeats.size == options.repeats
       and were_played(repeats, model, seed, options.runs, options.max_steps)
-      and every repeat in repeats { repeat is not :reached(_) }
+      and every repeat in repeats { repeat is :died_out(_) }
+  }
+
+  claim if fails TooSmall { repeats } {
+    repeats.size == options.repeats
+      and were_played(repeats, model, seed, options.runs, options.max_steps)
+      and repeats.has(:too_small)
   }
 
   claim if fails ScoreIsNan {} { can_score_nan(model) }
   claim if fails TooManySteps { limit } { limit == options.max_steps and can_outlast(model, limit) }
 
-  // Putting back the most that the repeats which were too small could add would change no digit.
+  // The 2.2e-308 that repeats which were too small can take off it is less than rounding.
   claim if succeeds and result.summary.repeats.has(:too_small) {
-    result.summary.probability + 2.2250738585072014e-308 == result.summary.probability
+    result.summary.probability >= 1e-290
   }
 
   // The probability and its spread are those of the repeats that are reported with them.

@@ -15,23 +15,40 @@ pub data Summary {
   repeats: List<Repeat>,
 }
 
-// No repeat reached the event. That says nothing about whether the event is possible.
+// Every repeat died out. That says nothing about whether the event is possible.
 pub data NoEstimate { repeats: List<Repeat> }
+
+// Some repeats were too small, and the mean is so low that counting them as 0 could change it.
+pub data TooSmall { repeats: List<Repeat> }
+
+// From here up, the 2.2e-308 that such repeats can take off the mean is less than rounding.
+const smallest_safe_mean = 1e-290
 
 // Returns how many of the repeats ended with all of their runs dying out.
 pub fn Summary.died_out(self) -> Size { @repeats.count(repeat => repeat is :died_out(_)) }
 
-pub fn summarize(take repeats: List<Repeat>) -> Summary fails NoEstimate {
+pub fn summarize(take repeats: List<Repeat>) -> Summary fails NoEstimate | TooSmall {
   require repeats.size >= 2
   require every repeat in repeats {
     if repeat is :reached(estimate) { estimate > 0.0 }
   }
 
-  claim fails == every repeat in old repeats { repeat is not :reached(_) }
+  spec any_reached = any repeat in old repeats { repeat is :reached(_) }
+  spec any_too_small = (old repeats).has(:too_small)
+
+  claim (fails NoEstimate { .. }) == (not any_reached and not any_too_small)
+  claim if fails TooSmall { .. } { any_too_small }
+  claim if succeeds { any_reached }
+  claim if succeeds and any_too_small { result.probability >= 1e-290 }
   claim if succeeds { identical(result.repeats, old repeats) }
   claim if fails NoEstimate { repeats: reported } { identical(reported, old repeats) }
+  claim if fails TooSmall { repeats: reported } { identical(reported, old repeats) }
 
-  if not repeats.any(repeat => repeat is :reached(_)) { fail NoEstimate { repeats } }
+  has_too_small = repeats.has(:too_small)
+  if not repeats.any(repeat => repeat is :reached(_)) {
+    if has_too_small { fail TooSmall { repeats } }
+    fail NoEstimate { repeats }
+  }
 
   // The square of an estimate below 1e-162 is 0 in an F64, so they're scaled up first.
   estimates = repeats.map(repeat => if repeat is :reached(estimate) { estimate } else { 0.0 })
@@ -40,6 +57,8 @@ pub fn summarize(take repeats: List<Repeat>) -> Summary fails NoEstimate {
 
   count = F64(repeats.size)
   mean = math.exact_sum(scaled) / count
+  if has_too_small and mean * largest < smallest_safe_mean { fail TooSmall { repeats } }
+
   deviation = (math.sum_of(scaled, x => (x - mean) * (x - mean)) / (count - 1.0)).sqrt()
   Summary {
     probability: Probability(mean * largest),
@@ -60,6 +79,14 @@ NoEstimate is Shown {
   fn text(self) -> Text {
     "none of {@repeats.size} repeats reached the event{losses(@repeats)}. That doesn't show that "
       + "it's impossible: try more runs, or a score that follows the way to the event more closely"
+  }
+}
+
+TooSmall is Shown {
+  fn text(self) -> Text {
+    "no probability can be given from {@repeats.size} repeats{losses(@repeats)}. The event may be "
+      + "too rare to express, or the score may keep rising without leading to it. That doesn't "
+      + "show that it's impossible"
   }
 }
 

@@ -67,12 +67,36 @@ test "a probability is never too low because repeats were too small" (
 
   // These are 2 to the 900th times as large, so that none is lost.
   true_mean = math.sum_of(halvings, times => 0.5.powi(times - 900)) / F64(halvings.size)
-  summary = summarize(repeats) catch _ {
+  summary = summarize(repeats) catch TooSmall(_) {
     expect true_mean * 0.5.powi(900) < 1e-290
     return
   }
 
   expect (summary.probability * 2.0.powi(900) - true_mean).abs() <= 1e-14 * true_mean
+
+  // Putting back the most that could have been lost changes no digit.
+  expect summary.probability + 2.2250738585072014e-308 == summary.probability
+}
+
+test "with a repeat that's too small, a mean is given from exactly 1e-290 up" {
+  just_below = F64.from_bits((2e-290).bits() - 1)
+  expect summarize([:reached(2e-290), :too_small]).probability == 1e-290
+  expect summarize([:reached(just_below), :too_small]) fails TooSmall { .. }
+
+  // It's the mean of all the repeats that counts, and only if one was too small.
+  expect summarize([:reached(2e-290), :too_small, :died_out(1.0)]) fails TooSmall { .. }
+  expect summarize([:reached(2e-300), :died_out(1.0)]).probability == 1e-300
+}
+
+test "a mean of 0 is too small if any repeat was, and more runs aren't suggested" {
+  repeats: List<Repeat> = [:died_out(3.0), :too_small, :died_out(4.0)]
+  expect summarize(repeats) fails TooSmall(e) and e.repeats == repeats
+  expect "{TooSmall { repeats }}"
+    == "no probability can be given from 3 repeats; all runs died out in 2; the estimate fell "
+      + "below 2.2e-308 in 1. The event may be too rare to express, or the score may keep rising "
+      + "without leading to it. That doesn't show that it's impossible"
+
+  expect not "{TooSmall { repeats: [:too_small, :too_small] }}".contains("died")
 }
 
 test "if no repeat reaches the event, there's no probability" {

@@ -38,13 +38,14 @@ fn check_gives(model: Model<Int>, options: Options, expected: Str) {
   if "{summary}" != expected { fail Wrong { what: "it gave {summary}" } }
 }
 
-fn check_refuses(top: Int, too_small: Int) {
-  found = odds.estimate(walk(top), 1) catch e {
-    text = "{e}"
-    if not text.contains("fell below 2.2e-308 in {too_small}.") or text.contains("more runs") {
-      fail Wrong { what: "it failed with {text}" }
-    }
+fn check_refuses(top: Int, too_small: Int, reached: Int) {
+  found = odds.estimate(walk(top), 1) catch odds.TooSmall(e) {
+    is_right = e.repeats.count(repeat => repeat is :too_small) == too_small
+      and e.repeats.count(repeat => repeat is :reached(_)) == reached
+      and "{e}".contains("fell below 2.2e-308 in {too_small}.")
+      and not "{e}".contains("more runs")
 
+    if not is_right { fail Wrong { what: "it failed with {e}, from {e.repeats}" } }
     return
   }
 
@@ -64,6 +65,6 @@ fn main() {
       + "the estimate fell below 2.2e-308 in 72",
   )
 
-  check_refuses(top: 323, too_small: 11)
-  check_refuses(top: 400, too_small: 20)
+  check_refuses(top: 323, too_small: 11, reached: 9)
+  check_refuses(top: 400, too_small: 20, reached: 0)
 }
