@@ -189,8 +189,9 @@ fn Population.refill(edit self, model: Model<State>, level: Progress, dropped: [
       every run in @runs { run.can_branch(model, level) }
     }
 
-    invariant if was_sound { are_true_scores(branches, @runs, model) }
+    // A branch is played to its end, under the limit, before it takes a run's place.
     invariant if was_sound { all_stop_within(@runs, model, @max_steps) }
+    invariant if was_sound { are_true_scores(branches, @runs, model) }
     invariant if was_sound {
       every branch in branches { level.is_behind(branch.best) }
     }
@@ -202,7 +203,6 @@ fn Population.refill(edit self, model: Model<State>, level: Progress, dropped: [
     }
 
     parent = survivors[@rng.below(survivors.size)].run
-    prove if was_sound { not @runs[parent].course().outlasts(model, @max_steps) }
     branch = @runs[parent].branch(model, level, @rng.next())
     prove if was_sound { branch.position() <= @max_steps }
     branches.push(Entry { run: entry.run, best: branch.best(model, @max_steps) })
