@@ -1,15 +1,18 @@
 # Notes
 
 ## Rules that must always hold
-1. The estimate is right on average, however few runs I use and however poor my score is.
+1. The estimate, and each point of a curve, is right on average, however few runs I use and however poor my score is.
 2. All runs tied for the worst score are dropped together, and no better run goes with them.
 3. The estimate uses the true number of runs dropped.
-4. Every example path reaches the event, and replays exactly from its recorded random numbers. It costs memory for those numbers, and `estimate` never holds a state for every step of a path.
+4. Every example path replays exactly from its recorded random numbers. An estimate's reaches the event, and a curve's passes its level at its last state and no earlier. It costs memory for those numbers, and no search holds a state for every step of a path.
 5. If all runs die out, I'm told so, and I'm never given a probability of 0.
 6. The spread comes from independent repeats, and the same seed gives me the same answer.
 7. No path goes beyond `max_steps`, and the limit never changes an answer: I get what any higher limit would give, or `TooManySteps`.
 8. I'm never given a probability that's too low, beyond rounding, because repeats fell below 2.2e-308.
 9. A repeat that dies out is reported, and counts as 0 in the mean and the spread. Leaving it out would make the estimate too high.
+10. A curve's probabilities never rise with the level.
+11. A level's point is the same whichever other levels I ask for, so long as the call succeeds. A level that only the event passes gets exactly the estimate's summary.
+12. Sizing gives me the lowest point whose probability plus two standard errors is at most my target. It never chooses a point without a probability, and I'm never told that such a level is safe or impossible.
 
 ## Other rules
 - A run's score is the highest on its whole path, and not that of its last state.
@@ -20,3 +23,6 @@
 - No two examples have the same random numbers, so there can be fewer than were asked for. Two may still pass through the same states.
 - Asking for more repeats leaves the earlier ones as they were, and the number of examples doesn't affect the estimate.
 - Only the low 64 bits of a seed count.
+- A level of -0 is given as 0, so that its point doesn't depend on whether 0 was asked for too.
+- A repeat whose estimate falls below 2.2e-308 in the round that would take all its runs past a level is too small for that level.
+- A curve's examples are those that asking for their level alone would give. It names that level even if no examples were asked for.
