@@ -1,8 +1,13 @@
 // What the user supplies: a random process, and how to tell where it stands.
 import random
+import ./rankings { Score }
 
 // Whether a run goes on, has stopped at the event, or has stopped without it.
 pub type Status = running | reached | missed
+
+// What a search is for. A run passes a level with a running state that scores at least that much,
+// or by reaching the event.
+pub type Goal = event | level(Score)
 
 // A random process. Its functions are stored ones, which can't use a port, so the state and the
 // generator decide everything that they do. That's what makes a path replay exactly.
@@ -65,6 +70,13 @@ pub fn Model.replay(self, numbers: [u64]) -> List<State> fails StoppedEarly {
   states
 }
 
+// Returns the status of a path that ends at the goal. The run itself goes on past a level.
+internal fn Model.status_toward(self, goal: Goal, state: State) -> Status {
+  status = @status(state)
+  if status == :running and goal is :level(level) and @score(state) >= level { return :reached }
+  status
+}
+
 // The state that a step for each number leads to, from the start.
 internal spec fn Model.end_of(self, numbers: [u64]) -> State {
   last = numbers.last() else return @start
@@ -78,6 +90,21 @@ internal spec fn Model.runs_through(self, numbers: [u64]) -> Bool {
 
 internal spec fn Model.leads_to_event(self, numbers: [u64]) -> Bool {
   @runs_through(numbers) and @status(@end_of(numbers)) == :reached
+}
+
+// Whether the numbers replay to the goal, which they pass at their last state and no earlier.
+internal spec fn Model.leads_to(self, goal: Goal, numbers: [u64]) -> Bool {
+  @runs_through(numbers)
+    and @passes(goal, @end_of(numbers))
+    and every steps in 0..numbers.size { not @passes(goal, @end_of(numbers[..steps])) }
+}
+
+internal spec fn Model.passes(self, goal: Goal, state: State) -> Bool {
+  match @status(state) {
+    :reached => true
+    :missed => false
+    :running => goal is :level(level) and @score(state) >= level
+  }
 }
 
 // Returns the state that one step leads to, for claims. It doesn't call `take_step`, so that they

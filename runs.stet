@@ -8,7 +8,7 @@ import random
 import ./courses {
   Course, Steps, can_score_nan, earlier_numbers_stay, generator, progress_of, scores_nan,
 }
-import ./models { Model }
+import ./models { Goal, Model }
 import ./rankings { Progress, Score }
 
 // The model's score was NaN, which is neither better nor worse than any other score.
@@ -135,15 +135,16 @@ pub fn Run.branch(edit self, model: Model<State>, level: Progress, seed: u64) ->
   child
 }
 
-// Returns the legs of the run's whole path.
-pub fn Run.finish(take self, model: Model<State>) -> List<Leg> {
+// Returns the legs of the run's path up to its first state that passes the goal, or else to its
+// end. The checkpoint can't be beyond that state.
+pub fn Run.finish(take self, model: Model<State>, goal: Goal = :event) -> List<Leg> {
   spec course = (old self).course()
   spec has_reached = (old self).has_reached(model)
 
   claim if has_reached { model.leads_to_event(numbers_in(result)) }
   claim if has_reached { course.outlasts(model, numbers_in(result).size - 1) }
 
-  while model.status(@checkpoint) == :running {
+  while model.status_toward(goal, @checkpoint) == :running {
     invariant @course() == course
     invariant if has_reached { @can_branch(model, :reached) }
 

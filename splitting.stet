@@ -6,7 +6,7 @@ part proofs/splitting
 
 import random
 import ./courses { Course, Steps, can_outlast, can_score_nan }
-import ./models { Model }
+import ./models { Goal, Model }
 import ./rankings { Entry, Progress, Ranking }
 import ./runs { Leg, Run, ScoreIsNan, TooManySteps, numbers_in }
 
@@ -15,7 +15,7 @@ pub type RunCount = Size where it >= 2
 
 // How one independent repeat ended.
 pub type Repeat =
-  // Every run reached the event, and this is the repeat's estimate.
+  // Every run reached the event, or passed the level, and this is the repeat's estimate.
   | reached(F64)
   // Every run was tied at this score, which is none if the starting state had already missed.
   | died_out(F64?)
@@ -58,8 +58,9 @@ pub fn Population.new(
   population
 }
 
-// Plays rounds until the repeat ends.
-pub fn Population.play(edit self, model: Model<State>) -> Repeat {
+// Plays rounds until the repeat ends for this goal. The rounds are the same for every goal, so a
+// repeat that has passed one level can be played on to a higher one.
+pub fn Population.play(edit self, model: Model<State>, goal: Goal = :event) -> Repeat {
   require @is_ready()
 
   spec was_sound = (old self).is_sound(model)
@@ -73,6 +74,10 @@ pub fn Population.play(edit self, model: Model<State>) -> Repeat {
   loop {
     // So what a round claims of a sound population holds in every round.
     invariant if was_sound { @is_sound(model) }
+
+    if goal is :level(level) and not @ranking.worst().is_behind(:scored(level)) {
+      return :reached(@ranking.weight)
+    }
 
     if @play_round(model) is some(ending) { return ending }
   }
@@ -218,8 +223,13 @@ fn Population.refill(edit self, model: Model<State>, level: Progress, dropped: [
   proof permutation_distinct(@ranking.entries(), parents + branches, entry => entry.run)
 }
 
-// Returns the paths of the runs, without copies, until it has as many as are wanted.
-pub fn Population.paths(self, model: Model<State>, wanted: Size) -> List<List<Leg>> {
+// Returns the runs' paths to the goal, without copies, until it has as many as are wanted.
+pub fn Population.paths(
+  self,
+  model: Model<State>,
+  wanted: Size,
+  goal: Goal = :event,
+) -> List<List<Leg>> {
   spec all_reached = every run in @runs { run.has_reached(model) }
 
   claim if all_reached {
@@ -235,7 +245,7 @@ pub fn Population.paths(self, model: Model<State>, wanted: Size) -> List<List<Le
   var paths = Set<List<Leg>>()
   for run in @runs {
     if paths.size == wanted { break }
-    paths.add(run.finish(model))
+    paths.add(run.finish(model, goal))
   }
 
   paths.keys()

@@ -215,3 +215,43 @@ test "the estimate is right on average, even with few runs and scores that tie o
 
   expect is_right_on_average(chain_model(chain), each(2, 3, 10), 20_000, chain_odds(chain))
 }
+
+// Plays one round at a time, until every run's whole path has a state at the level or above.
+fn plainly_played(edit population: Population<Int>, chain: Chain, level: Int) -> Repeat {
+  model = chain_model(chain)
+  loop {
+    all_pass = population.runs.all(run => {
+      plain_path(run, model).any(state => plain_score(chain, state) >= level)
+    })
+
+    if all_pass { return :reached(population.ranking.weight) }
+    if population.play_round(model) is some(ending) { return ending }
+  }
+}
+
+// No state of a chain scores 4, so only the event passes that.
+type ChainLevel = Int where 0 <= it <= 4
+
+test "a repeat stops as soon as its runs all pass the level, and their paths end where they do" (
+  chain: Chain,
+  level: ChainLevel,
+  size: FewRuns,
+  seed: u64,
+) {
+  model = chain_model(chain)
+  goal = Goal.level(F64(level))
+  var population = Population.new(model, size, no_limit, random.new(seed)), plain = copy population
+  ending = population.play(model, goal)
+  expect ending == plainly_played(edit plain, chain, level)
+  if ending is not :reached(_) { return }
+
+  var paths = Set<List<u64>>()
+  for run in plain.runs {
+    first = plain_path(run, model).find_where(state => plain_score(chain, state) >= level)
+      else panic("every run has passed the level")
+
+    paths.add(plain_numbers(run, model)[..first])
+  }
+
+  expect population.paths(model, size, goal).map(legs => numbers_of(legs)) == paths.keys()
+}
