@@ -6,8 +6,10 @@ pub module
 import parallel
 import random
 import ./courses { can_outlast, can_score_nan }
+import ./curves
 import ./examples
-import ./models
+import ./models { Goal }
+import ./rankings { Score }
 import ./runs { Leg, numbers_in }
 import ./splitting { Population, RunCount }
 import ./summaries
@@ -18,12 +20,17 @@ pub type Example = examples.Example
 pub type Probability = summaries.Probability
 pub type Repeat = splitting.Repeat
 pub type Summary = summaries.Summary
+pub type Curve = curves.Curve
+pub type Point = curves.Point
+pub type Chance = curves.Chance
 
 pub type NoEstimate = summaries.NoEstimate
 pub type TooSmall = summaries.TooSmall
 pub type ScoreIsNan = runs.ScoreIsNan
 pub type TooManySteps = runs.TooManySteps
 pub type StoppedEarly = models.StoppedEarly
+pub type NoLevels = curves.NoLevels
+pub type LevelIsNan = curves.LevelIsNan
 
 pub data Options {
   // The runs in each repeat. With more, each repeat is closer and less likely to die out.
@@ -98,8 +105,41 @@ pub fn estimate<State: Owned + Copy>(
   Estimate { summary, examples: paths.map(legs => examples.play_back(model, legs)) }
 }
 
+// Estimates the probability that a run of the model passes each level, from one search. A run
+// passes a level if one of its running states scores at least that much, or if it reaches the
+// event.
+pub fn curve<State: Owned + Copy>(
+  model: Model<State>,
+  seed: i128,
+  levels: [F64],
+  options: Options = Options {},
+) -> Curve fails NoLevels | LevelIsNan | ScoreIsNan | TooManySteps {
+  ordered = curves.in_order(levels)
+  highest = ordered.size - 1
+  outcomes = play_repeats(model, seed, options, :level(ordered[highest]), ordered[..highest])
+
+  var points = List<Point>()
+  for at, level in ordered {
+    chance = curves.chance_from(outcomes.map(outcome => outcome.ending_at(at)))
+    points.push(Point { level, chance })
+  }
+
+  Curve { points }
+}
+
 // All that's kept of a repeat once its runs are gone.
-type Outcome { repeat: Repeat, paths: List<List<Leg>> }
+type Outcome {
+  // Its estimate for each level that it passed on the way to its goal.
+  passed: List<F64>,
+  // How it ended for its goal, and for any level that it didn't pass.
+  repeat: Repeat,
+  paths: List<List<Leg>>,
+}
+
+// Returns how it ended for the level at this position, where the goal comes last.
+fn Outcome.ending_at(self, at: Size) -> Repeat {
+  if @passed.get(at) is some(estimate) { :reached(estimate) } else { @repeat }
+}
 
 // A repeat's outcome, or else its failure.
 type Attempt = ended(Outcome) | score_is_nan | too_many_steps
@@ -115,10 +155,13 @@ spec fn Outcome.has_examples<State: Owned + Copy>(
   }
 }
 
+// Plays each repeat to the goal, by way of some lower levels, which have to be in order.
 fn play_repeats<State: Owned + Copy>(
   model: Model<State>,
   seed: i128,
   options: Options,
+  goal: Goal = :event,
+  levels: [Score] = [],
 ) -> List<Outcome> {
   claim if fails ScoreIsNan {} { can_score_nan(model) }
   claim if fails TooManySteps { limit } { limit == options.max_steps and can_outlast(model, limit) }
@@ -143,7 +186,7 @@ fn play_repeats<State: Owned + Copy>(
     // A proof can't follow a parallel pass that may fail, so the failure is passed on afterward.
     played = parallel.filled_by(batch_size(done, options.repeats - done, wanted), at => {
       rng = random.stream(seed, done + at)
-      Attempt.ended(play_repeat(model, options.runs, options.max_steps, wanted, rng)) catch e {
+      Attempt.ended(play_repeat(model, options, goal, levels, wanted, rng)) catch e {
         match e {
           ScoreIsNan(_) => :score_is_nan
           TooManySteps(_) => :too_many_steps
@@ -176,19 +219,31 @@ fn batch_size(done: Size, left: Size, wanted: Size) -> Size {
 
 fn play_repeat<State: Owned + Copy>(
   model: Model<State>,
-  size: RunCount,
-  max_steps: Size,
+  options: Options,
+  goal: Goal,
+  levels: [Score],
   wanted: Size,
   take rng: random.Rng,
 ) -> Outcome {
+  spec size = options.runs
+  spec max_steps = options.max_steps
+
   claim if fails ScoreIsNan {} { can_score_nan(model) }
   claim if fails TooManySteps { .. } { can_outlast(model, max_steps) }
   claim if succeeds { ends_as(result.repeat, model, size, max_steps, old rng) }
   claim if succeeds { result.has_examples(model, wanted, max_steps) }
 
-  var population = Population.new(model, size, max_steps, rng)
-  repeat = population.play(model)
-  Outcome { repeat, paths: population.paths(model, if repeat is :reached(_) { wanted } else { 0 }) }
+  var population = Population.new(model, options.runs, options.max_steps, rng)
+  var passed = List<F64>()
+  for level in levels {
+    repeat = population.play(model, :level(level))
+    :reached(estimate) = repeat else return Outcome { passed, repeat, paths: [] }
+    passed.push(estimate)
+  }
+
+  repeat = population.play(model, goal)
+  paths = population.paths(model, if repeat is :reached(_) { wanted } else { 0 }, goal)
+  Outcome { passed, repeat, paths }
 }
 
 // Whether these are the endings of repeats of this size, each with its own stream of the seed.

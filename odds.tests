@@ -1,7 +1,7 @@
 import math
 import tasks
 import ./runs { numbers_of }
-import ./samples { Chain, Small, chain_model, chain_odds, ladder, no_limit, walk }
+import ./samples { Chain, Small, chain_model, chain_odds, counter, ladder, no_limit, walk }
 
 // The gambler's ruin formula.
 fn walk_odds(up: F64, top: Int) -> F64 {
@@ -133,18 +133,11 @@ test "the limit counts a branch's whole path, and allows its last step" {
   expect estimate(climb, 1, Options { max_steps: 59 }) fails TooManySteps { limit: 59 }
 }
 
-fn missed_at_five(count: Int) -> Status {
-  if count == 5 { :missed } else { :running }
-}
-
-fn count_up(edit count: Int, edit _: random.Rng) { count += 1 }
-
 test "a run may miss on its last allowed step, but one that's cut off isn't a miss" {
-  counter = Model { ..walk(1.0, 9), start: 0, step: count_up, status: missed_at_five }
-  expect estimate(counter, 1, Options { max_steps: 5 }) fails NoEstimate { repeats }
+  expect estimate(counter(), 1, Options { max_steps: 5 }) fails NoEstimate { repeats }
     and repeats == List.filled(20, Repeat.died_out(4.0))
 
-  expect estimate(counter, 1, Options { max_steps: 4 }) fails TooManySteps { limit: 4 }
+  expect estimate(counter(), 1, Options { max_steps: 4 }) fails TooManySteps { limit: 4 }
 }
 
 test "a run that's still going after its last step is too long, whatever it would score" {

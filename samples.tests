@@ -64,3 +64,21 @@ pub fn ladder(chance: F64, top: Int) -> Model<Int> {
 fn climb_or_fall(edit rung: Int, edit rng: random.Rng, chance: F64) {
   rung = if rng.chance(chance) { rung + 1 } else { 0 }
 }
+
+// README.md's buffer. The chance that it gets to a level is 1 / (2^level - 1), up to its top.
+pub fn buffer(top: Int = 30) -> Model<Int> { Model { ..walk(0.0, top), step: arrive_or_leave } }
+
+fn arrive_or_leave(edit packets: Int, edit rng: random.Rng) {
+  packets += if rng.below(3) == 0 { 1 } else { -1 }
+}
+
+// A count that goes up from 0 at each step, and misses at 5.
+pub fn counter() -> Model<Int> {
+  Model { start: 0, step: count_up, score: height, status: missed_at_five }
+}
+
+fn count_up(edit count: Int, edit _: random.Rng) { count += 1 }
+
+fn missed_at_five(count: Int) -> Status {
+  if count == 5 { :missed } else { :running }
+}

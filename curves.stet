@@ -1,0 +1,62 @@
+// The odds of passing each of many levels.
+import ./rankings { Score }
+import ./splitting { Repeat }
+import ./summaries { NoEstimate, Summary, TooSmall }
+
+pub data Curve {
+  // One for each level, lowest first.
+  points: List<Point>,
+}
+
+pub data Point { level: F64, chance: Chance }
+
+// What the repeats say about passing a level. Having no summary doesn't show that it's impossible.
+pub type Chance =
+  | estimated(Summary)
+  // Every repeat died out short of the level.
+  | died_out(List<Repeat>)
+  // Some repeats were too small, and the mean is so low that counting them as 0 could change it.
+  | too_small(List<Repeat>)
+
+pub data NoLevels {}
+
+// A level was NaN, which no score is above or below.
+pub data LevelIsNan {}
+
+// Returns the levels lowest first, with equal ones given once.
+pub fn in_order(levels: [F64]) -> List<Score> fails NoLevels | LevelIsNan {
+  if levels.is_empty() { fail NoLevels {} }
+
+  var ordered = List<Score>()
+  for level in levels {
+    // If -0 were kept, the point for 0 would depend on which of the two came first.
+    ordered.push(Score.of(if level == 0.0 { 0.0 } else { level }) else fail LevelIsNan {})
+  }
+
+  ordered.sort()
+  ordered.dedup()
+  ordered
+}
+
+// Sums up how the repeats ended for one level.
+pub fn chance_from(take repeats: List<Repeat>) -> Chance {
+  Chance.estimated(summaries.summarize(repeats)) catch e {
+    match take e {
+      NoEstimate(lost) => :died_out(lost.repeats)
+      TooSmall(lost) => :too_small(lost.repeats)
+    }
+  }
+}
+
+// Returns the point's summary, or none if it has no probability.
+pub fn Point.summary(self) -> read Summary? {
+  if @chance is :estimated(summary) { summary } else { none }
+}
+
+NoLevels is Shown {
+  fn text(self) -> Text { "a curve needs at least one level, and none was given" }
+}
+
+LevelIsNan is Shown {
+  fn text(self) -> Text { "a level was NaN, so no score can be compared with it" }
+}

@@ -1,0 +1,198 @@
+import ./models { Model }
+import ./odds { Options, ScoreIsNan, TooManySteps, curve, estimate }
+import ./samples { Chain, Small, buffer, chain_model, chain_odds, counter, ladder, walk }
+
+fn one_to(top: Int) -> List<F64> { List.filled_by(top, at => F64(at + 1)) }
+
+fn summary_of(point: Point) -> Summary {
+  point.summary() else panic("{point.level} has no summary")
+}
+
+// The buffer without an event, since no run could get this far.
+fn endless_buffer() -> Model<Int> { buffer(top: Int.max_value()) }
+
+test "the buffer's odds at each of 30 levels" {
+  points = curve(buffer(), 1, one_to(30)).points
+  expect points.map(point => point.level) == one_to(30)
+  expect [1, 2, 11, 20, 30].map(level => "{summary_of(points[level - 1])}") == [
+    "1 with a standard error of 0, from 20 repeats",
+    "0.3368 with a standard error of 0.0039, from 20 repeats",
+    "0.0004841 with a standard error of 0.000013, from 20 repeats",
+    "9.384e-7 with a standard error of 2.6e-8, from 20 repeats",
+    "9.218e-10 with a standard error of 3.2e-11, from 20 repeats",
+  ]
+
+  for point in points {
+    summary = summary_of(point)
+    exact = 1.0 / (2.0.pow(point.level) - 1.0)
+    expect (summary.probability - exact).abs() <= 4.0 * summary.standard_error
+  }
+
+  expect curve(buffer(), 1, [20.0, 11.0, 10.5, 20.0]).points
+    == [Point { ..points[10], level: 10.5 }, points[10], points[19]]
+}
+
+test "a model needn't have an event" {
+  points = curve(endless_buffer(), 1, one_to(40)).points
+  expect "{summary_of(points[39])}" == "9.027e-13 with a standard error of 3e-14, from 20 repeats"
+}
+
+test "a repeat that dies out keeps the levels that it passed, and a miss passes none" {
+  points = curve(counter(), 1, [0.0, 4.0, 4.5, 5.0]).points
+  for point in points[..2] {
+    expect summary_of(point).repeats == List.filled(20, Repeat.reached(1.0))
+  }
+
+  for point in points[2..] {
+    expect point.chance == :died_out(List.filled(20, Repeat.died_out(4.0)))
+    expect point.summary() is none
+  }
+}
+
+test "each point counts only the repeats that died out short of its own level" {
+  points = curve(walk(0.001, 4), 1, [2.0, 3.0, 4.0]).points
+  expect points.map(point => "{summary_of(point)}") == [
+    "0.0008 with a standard error of 0.00017, from 20 repeats; all runs died out in 8",
+    "0.00000125 with a standard error of 2.9e-7, from 20 repeats; all runs died out in 9",
+    "1.9e-9 with a standard error of 6.4e-10, from 20 repeats; all runs died out in 12",
+  ]
+}
+
+test "a level that's too small to express doesn't spoil the lower ones" {
+  [low, high] = curve(ladder(0.5, 2_000), 1, [500.0, 1_500.0], Options {
+    runs: 40,
+    repeats: 2,
+  }).points else panic("there are two levels")
+
+  expect summary_of(low).repeats.all(repeat => repeat is :reached(_))
+  expect high.chance == :too_small([:too_small, :too_small])
+}
+
+fn nan_at_25(position: Int) -> F64 {
+  if position == 25 { F64.nan() } else { F64(position) }
+}
+
+test "the search stops at the highest level, but a run doesn't" {
+  model = Model { ..ladder(0.5, 30), score: nan_at_25 }
+  options = Options { runs: 20, repeats: 2 }
+  expect curve(model, 1, [2.0, 5.0], options) succeeds
+  expect curve(model, 1, [2.0, 26.0], options) fails ScoreIsNan {}
+  expect curve(Model { ..ladder(1.0, 30), score: nan_at_25 }, 1, [2.0]) fails ScoreIsNan {}
+  expect curve(counter(), 1, [0.0], Options { max_steps: 5 }) succeeds
+  expect curve(counter(), 1, [0.0], Options { max_steps: 4 }) fails TooManySteps { limit: 4 }
+}
+
+fn never_scored(_: Int) -> F64 { panic("a run was played") }
+
+test "no levels, or a NaN among them, is refused before any run is played" {
+  model = Model { ..buffer(), score: never_scored }
+  expect curve(model, 1, []) fails NoLevels {}
+  expect curve(model, 1, [3.0, F64.nan()]) fails LevelIsNan {}
+  expect "{NoLevels {}}" == "a curve needs at least one level, and none was given"
+  expect "{LevelIsNan {}}" == "a level was NaN, so no score can be compared with it"
+}
+
+test "a start at the event passes every level, and one that has missed passes none" {
+  for point in curve(Model { ..buffer(), start: 30 }, 1, [5.0, 1_000.0]).points {
+    expect "{summary_of(point)}" == "1 with a standard error of 0, from 20 repeats"
+  }
+
+  for point in curve(Model { ..buffer(), start: 0 }, 1, [-F64.infinity(), 0.0, 5.0]).points {
+    expect point.chance == :died_out(List.filled(20, Repeat.died_out(none)))
+  }
+}
+
+test "0 and -0 are one level, which is given as 0" {
+  levels: List<F64> = each([0.0, -0.0], [-0.0, 0.0], [-0.0])
+  expect curve(buffer(), 1, levels).points.map(point => point.level.bits()) == [0.0.bits()]
+}
+
+fn infinite_from_3(position: Int) -> F64 {
+  if position >= 3 { F64.infinity() } else { F64(position) }
+}
+
+test "an infinite score passes an infinite level" {
+  options = Options { runs: 50, repeats: 2 }
+  found = curve(Model { ..buffer(), score: infinite_from_3 }, 1, [F64.infinity()], options)
+  expect summary_of(found.points[0]).repeats.all(repeat => repeat is :reached(odds) and odds > 0.05)
+}
+
+// A chain's scores are 0 to 3. These fall on them, between them and beyond them.
+const chain_levels = [-F64.infinity(), -0.0, 0.0, 0.5, 1.0, 2.0, 2.5, 3.0, 4.0, F64.infinity()]
+
+type Pick = Int where 0 <= it <= 9
+type FewRuns = Int where 2 <= it <= 12
+
+fn picked(first: Pick, others: [Pick]) -> List<F64> {
+  ([first] + others).map(pick => chain_levels[pick])
+}
+
+test "a level's point is the same whichever other levels are asked for" (
+  chain: Chain,
+  first: Pick,
+  others: List<Pick>,
+  runs: FewRuns,
+  seed: u64,
+) {
+  model = chain_model(chain)
+  options = Options { runs, repeats: 5 }
+  levels = picked(first, others)
+  points = curve(model, seed, levels, options).points
+  expect points.all(point => levels.has(point.level))
+  for at in 1..points.size { expect points[at - 1].level < points[at].level }
+  for level in levels {
+    expect points.has(curve(model, seed, [level], options).points[0])
+  }
+}
+
+test "the probabilities never rise with the level" (chain: Chain, runs: FewRuns, seed: u64) {
+  points = curve(chain_model(chain), seed, chain_levels, Options { runs, repeats: 7 }).points
+  chances =
+    points.map(point => if point.summary() is some(found) { F64(found.probability) } else { 0.0 })
+  expect chances[0] == 1.0 and chances.reversed().is_sorted()
+}
+
+test "a level that only the event passes gets the estimate's summary" (
+  chain: Chain,
+  runs: FewRuns,
+  seed: u64,
+) {
+  model = chain_model(chain)
+  options = Options { runs, repeats: 5 }
+  expected = Chance.estimated(estimate(model, seed, options).summary) catch NoEstimate(e) {
+    :died_out(e.repeats)
+  }
+
+  points = curve(model, seed, chain_levels, options).points
+  expect points.last_items(2).map(point => point.chance) == [expected, expected]
+}
+
+// The chance that a chain passes a level, worked out with no random numbers.
+fn chain_odds_of(chain: Chain, level: F64) -> F64 {
+  if F64(chain.scores[0]) >= level { return 1.0 }
+
+  var shortened = copy chain
+  for edit moves in shortened.moves {
+    for edit move in moves {
+      if move < 5 and F64(chain.scores[move]) >= level { move = 7 }
+    }
+  }
+
+  chain_odds(shortened)
+}
+
+test "each point is right on average, even with few runs and scores that tie or mislead" {
+  scores: [Small; 5] = each([0, 1, 2, 3, 3], [0, 3, 0, 2, 1], [1, 0, 0, 3, 2])
+  chain = Chain {
+    moves: [[1, 1, 2, 5], [0, 2, 3, 5], [1, 3, 4, 6], [2, 4, 7, 5], [0, 3, 7, 7]],
+    scores,
+  }
+
+  options = Options { runs: each(2, 3, 10), repeats: 20_000 }
+  for point in curve(chain_model(chain), 1, one_to(4), options).points {
+    summary = summary_of(point)
+    exact = chain_odds_of(chain, point.level)
+    expect (summary.probability - exact).abs() <= 5.0 * summary.standard_error
+    expect summary.standard_error <= 0.02 * exact
+  }
+}
