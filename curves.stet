@@ -1,7 +1,7 @@
 // The odds of passing each of many levels.
 import ./rankings { Score }
 import ./splitting { Repeat }
-import ./summaries { NoEstimate, Summary, TooSmall }
+import ./summaries { NoEstimate, Summary, TooSmall, losses }
 
 pub data Curve {
   // One for each level, lowest first.
@@ -51,6 +51,28 @@ pub fn chance_from(take repeats: List<Repeat>) -> Chance {
 // Returns the point's summary, or none if it has no probability.
 pub fn Point.summary(self) -> read Summary? {
   if @chance is :estimated(summary) { summary } else { none }
+}
+
+Curve is Shown {
+  fn text(self) -> Text { @points.map(point => "{point}").join("\n") }
+}
+
+Point is Shown {
+  fn text(self) -> Text { "{@level}: {@chance}" }
+}
+
+Chance is Shown {
+  fn text(self) -> Text {
+    match self {
+      :estimated(summary) => "{summary}"
+      :died_out(repeats) =>
+        "none of {repeats.size} repeats passed this level{losses(repeats)}. That "
+          + "doesn't show that it's impossible: try more runs, or a score that rises in smaller steps"
+      :too_small(repeats) => "no probability can be given from {repeats.size} repeats"
+        + "{losses(repeats)}. Passing this level may be too rare to express. That doesn't show "
+        + "that it's impossible"
+    }
+  }
 }
 
 NoLevels is Shown {

@@ -196,3 +196,28 @@ test "each point is right on average, even with few runs and scores that tie or 
     expect summary.standard_error <= 0.02 * exact
   }
 }
+
+test "the text has a line for each point" {
+  expect "{curve(counter(), 1, [4.5, -F64.infinity(), 4.0])}".lines() == [
+    "-Infinity: 1 with a standard error of 0, from 20 repeats",
+    "4: 1 with a standard error of 0, from 20 repeats",
+    "4.5: none of 20 repeats passed this level; all runs died out in 20. That doesn't show that "
+      + "it's impossible: try more runs, or a score that rises in smaller steps",
+  ]
+
+  expect "{curve(buffer(), 1, one_to(30))}".ends_with(
+    "\n30: 9.218e-10 with a standard error of 3.2e-11, from 20 repeats"
+  )
+}
+
+test "the line of a level that's too small says so, and not that it's impossible" {
+  point = Point {
+    level: 323.0,
+    chance: chance_from([:reached(1e-300), :too_small, :died_out(9.0)]),
+  }
+
+  expect "{point}"
+    == "323: no probability can be given from 3 repeats; all runs died out in 1; the estimate fell "
+      + "below 2.2e-308 in 1. Passing this level may be too rare to express. That doesn't show that "
+      + "it's impossible"
+}

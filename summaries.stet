@@ -90,7 +90,7 @@ TooSmall is Shown {
   }
 }
 
-fn losses(repeats: [Repeat]) -> Text {
+pub fn losses(repeats: [Repeat]) -> Text {
   died_out = repeats.count(repeat => repeat is :died_out(_))
   too_small = repeats.count(repeat => repeat is :too_small)
 
