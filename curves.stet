@@ -1,4 +1,5 @@
 // The odds of passing each of many levels.
+import ./examples { Example }
 import ./rankings { Score }
 import ./splitting { Repeat }
 import ./summaries { NoEstimate, Summary, TooSmall, losses }
@@ -6,6 +7,10 @@ import ./summaries { NoEstimate, Summary, TooSmall, losses }
 pub data Curve {
   // One for each level, lowest first.
   points: List<Point>,
+  // The highest level that has a probability, if any has.
+  example_level: F64?,
+  // Paths that end at their first state which passes that level.
+  examples: List<Example>,
 }
 
 pub data Point { level: F64, chance: Chance }

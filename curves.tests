@@ -1,5 +1,8 @@
+import random
 import ./models { Model }
 import ./odds { Options, ScoreIsNan, TooManySteps, curve, estimate }
+import ./runs { numbers_of }
+import ./splitting { Population }
 import ./samples { Chain, Small, buffer, chain_model, chain_odds, counter, ladder, walk }
 
 fn one_to(top: Int) -> List<F64> { List.filled_by(top, at => F64(at + 1)) }
@@ -220,4 +223,120 @@ test "the line of a level that's too small says so, and not that it's impossible
     == "323: no probability can be given from 3 repeats; all runs died out in 1; the estimate fell "
       + "below 2.2e-308 in 1. Passing this level may be too rare to express. That doesn't show that "
       + "it's impossible"
+}
+
+// Whether the curve has three examples for this level, and each ends on first getting there.
+fn has_three_to(found: Curve, model: Model<Int>, level: Int) -> Bool {
+  found.example_level == F64(level) and found.examples.size == 3 and found.examples.all(example => {
+    model.replay(example.numbers).find(level) == example.numbers.size
+  })
+}
+
+test "the examples end on first getting to the highest level" {
+  expect has_three_to(curve(buffer(), 1, [20.0, 11.0, 10.5, 20.0]), buffer(), 20)
+  expect has_three_to(curve(endless_buffer(), 1, one_to(40)), endless_buffer(), 40)
+}
+
+test "the examples are for the highest level that has a probability" {
+  expect has_three_to(curve(counter(), 1, [0.0, 4.0, 4.5, 5.0]), counter(), 4)
+
+  // Some repeats pass the middle level, but too few to give it a probability.
+  model = ladder(0.5, 2_000)
+  found = curve(model, 1, [500.0, 1_005.0, 1_500.0], Options { runs: 40, repeats: 6 })
+  expect found.points[1].chance is :too_small(repeats)
+    and repeats.any(repeat => repeat is :reached(_))
+  expect has_three_to(found, model, 500)
+}
+
+test "a start that passes the level is the only example" {
+  levels: List<F64> = each([0.0], [0.0, 5.0])
+  found = curve(counter(), 1, levels)
+  expect found.example_level == 0.0 and found.examples == [Example { numbers: [] }]
+}
+
+test "if no level has a probability, there are no examples" {
+  found = curve(Model { ..buffer(), start: 0 }, 1, [-F64.infinity(), 5.0])
+  expect found.example_level is none and found.examples.is_empty()
+}
+
+test "the examples of a level that only the event passes are the estimate's" {
+  options = Options { runs: 50, repeats: 4, examples: 9 }
+  expect curve(buffer(12), 1, [3.0, 99.0], options).examples
+    == estimate(buffer(12), 1, options).examples
+}
+
+fn passes(chain: Chain, state: Int, level: F64) -> Bool {
+  state == 7 or (state < 5 and F64(chain.scores[state]) >= level)
+}
+
+// Keeps the whole path of every run in every repeat that passes the level, and cuts it there. It
+// lists each repeat's first path, then each one's second, and so on.
+fn all_paths_in_turn(chain: Chain, level: F64, seed: u64, options: Options) -> List<List<u64>> {
+  model = chain_model(chain)
+  var paths = List<(Int, List<u64>)>()
+  for index in 0..options.repeats {
+    var population =
+      Population.new(model, options.runs, options.max_steps, random.stream(seed, index))
+    if population.play(model, :level(level)) is not :reached(_) { continue }
+
+    var cut = Set<List<u64>>()
+    for legs in population.paths(model, options.runs) {
+      numbers = numbers_of(legs)
+      first = model.replay(numbers).find_where(state => passes(chain, state, level))
+        else panic("every run has passed the level")
+
+      cut.add(numbers[..first])
+    }
+
+    for turn, path in cut.keys() { paths.push((turn, path)) }
+  }
+
+  Set.of(paths.sorted_by(path => path.0).map(path => path.1)).keys()
+}
+
+type ManyRepeats = Int where 2 <= it <= 300
+type SomeExamples = Int where 0 <= it <= 300
+
+test "the examples are the ones that keeping every path would give" (
+  chain: Chain,
+  first: Pick,
+  others: List<Pick>,
+  has_event: Bool,
+  runs: FewRuns,
+  repeats: ManyRepeats,
+  examples: SomeExamples,
+  seed: u64,
+) {
+  // Without an event, the highest levels usually have no probability.
+  var used = copy chain
+  for edit moves in used.moves {
+    for edit move in moves {
+      if move == 7 and not has_event { move = 5 }
+    }
+  }
+
+  options = Options { runs, repeats, examples }
+  found = curve(chain_model(used), seed, picked(first, others), options)
+  expect found.example_level == found.points.last_where(point => point.summary() is not none)?.level
+
+  all = if found.example_level is some(level) {
+    all_paths_in_turn(used, level, seed, options)
+  } else {
+    []
+  }
+
+  expect found.examples.map(example => example.numbers) == all.first_items(examples)
+}
+
+fn rarely_begin(edit count: Int, edit rng: random.Rng) {
+  count = if count > 0 or rng.chance(0.002) { count + 1 } else { 5 }
+}
+
+test "when few repeats pass the examples' level, those few give all the examples" {
+  model = Model { ..counter(), step: rarely_begin }
+  options = Options { runs: 8, repeats: 400, examples: each(1, 7, 16) }
+  seed = each(0..5)
+  found = curve(model, seed, [0.0, 3.0, 9.0], options)
+  expect summary_of(found.points[1]).died_out() > 380 and found.examples.size == options.examples
+  expect found.examples == curve(model, seed, [3.0], options).examples
 }

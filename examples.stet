@@ -1,5 +1,5 @@
-// The paths to the event that are returned with an estimate.
-import ./models { Model }
+// The paths that are returned with an estimate or a curve.
+import ./models { Goal, Model }
 import ./runs { Leg, numbers_in, numbers_of }
 
 pub data Example {
@@ -7,26 +7,28 @@ pub data Example {
   numbers: List<u64>,
 }
 
-// Plays a path that the search says has reached the event. It takes the same steps that the user
+// Plays a path that the search says has reached the goal. It takes the same steps that the user
 // would, so a slip in the search's records can't pass for an example. It doesn't use
 // `Model.replay`, which keeps every state.
-pub fn play_back<State: Owned + Copy>(model: Model<State>, legs: [Leg]) -> Example {
-  claim model.leads_to_event(result.numbers) and result.numbers == numbers_in(legs)
+pub fn play_back<State: Owned + Copy>(model: Model<State>, legs: [Leg], goal: Goal) -> Example {
+  claim model.leads_to(goal, result.numbers) and result.numbers == numbers_in(legs)
 
-  // `estimate` proves this condition, so its examples don't depend on the check.
-  claim before reject_path(_) { not model.leads_to_event(numbers_in(legs)) }
+  // `estimate` and `curve` prove this condition, so their examples don't depend on the check.
+  claim before reject_path(_) { not model.leads_to(goal, numbers_in(legs)) }
 
   numbers = numbers_of(legs)
   var state = copy model.start
   for steps, number in numbers {
     invariant identical(state, model.end_of(numbers[..steps]))
-    invariant every at in 0..steps { model.status(model.end_of(numbers[..at])) == :running }
+    invariant every at in 0..steps {
+      model.status_toward(goal, model.end_of(numbers[..at])) == :running
+    }
 
-    if model.status(state) != :running { reject_path("stopped before its last step") }
+    if model.status_toward(goal, state) != :running { reject_path("ended before its last step") }
     model.take_step(edit state, number)
   }
 
-  if model.status(state) != :reached { reject_path("missed the event") }
+  if model.status_toward(goal, state) != :reached { reject_path("missed its goal") }
   Example { numbers }
 }
 

@@ -67,7 +67,7 @@ pub fn estimate<State: Owned + Copy>(
   }
 
   // The search's own records are right, before they're checked.
-  claim before examples.play_back(_, legs) { model.leads_to_event(numbers_in(legs)) }
+  claim before examples.play_back(_, legs, _) { model.leads_to_event(numbers_in(legs)) }
 
   // What's reported, with or without an estimate, is how the repeats really ended.
   claim if succeeds {
@@ -99,10 +99,9 @@ pub fn estimate<State: Owned + Copy>(
     summaries.summarize(result.summary.repeats) returns summed and identical(summed, result.summary)
   }
 
-  outcomes = play_repeats(model, seed, options)
+  outcomes = play_repeats(model, seed, options, :first(options.repeats), :event)
   summary = summaries.summarize(outcomes.map(outcome => outcome.repeat))
-  paths = examples.take_turns(outcomes.map(outcome => outcome.paths), options.examples)
-  Estimate { summary, examples: paths.map(legs => examples.play_back(model, legs)) }
+  Estimate { summary, examples: examples_from(outcomes, model, :event, options.examples) }
 }
 
 // Estimates the probability that a run of the model passes each level, from one search. A run
@@ -116,7 +115,9 @@ pub fn curve<State: Owned + Copy>(
 ) -> Curve fails NoLevels | LevelIsNan | ScoreIsNan | TooManySteps {
   ordered = curves.in_order(levels)
   highest = ordered.size - 1
-  outcomes = play_repeats(model, seed, options, :level(ordered[highest]), ordered[..highest])
+  all = Selection.first(options.repeats)
+  var outcomes =
+    play_repeats(model, seed, options, all, :level(ordered[highest]), ordered[..highest])
 
   var points = List<Point>()
   for at, level in ordered {
@@ -124,7 +125,60 @@ pub fn curve<State: Owned + Copy>(
     points.push(Point { level, chance })
   }
 
-  Curve { points }
+  shown = points.find_last_where(point => point.chance is :estimated(_))
+    else return Curve { points, example_level: none, examples: [] }
+
+  // The repeats kept paths only for the highest level, since any other's would cost time or memory
+  // for every level. So if that has no probability, a few of them are played again.
+  goal = Goal.level(ordered[shown])
+  if shown < highest {
+    outcomes =
+      play_repeats(model, seed, options, first_to_pass(outcomes, shown, options.examples), goal)
+  }
+
+  Curve {
+    points,
+    example_level: ordered[shown],
+    examples: examples_from(outcomes, model, goal, options.examples),
+  }
+}
+
+fn examples_from<State: Owned + Copy>(
+  outcomes: [Outcome],
+  model: Model<State>,
+  goal: Goal,
+  wanted: Size,
+) -> List<Example> {
+  paths = examples.take_turns(outcomes.map(outcome => outcome.paths), wanted)
+  paths.map(legs => examples.play_back(model, legs, goal))
+}
+
+// Which of a seed's repeats to play.
+type Selection = first(Size) | listed(List<Size>)
+
+fn Selection.size(self) -> Size {
+  match self {
+    :first(count) => count
+    :listed(indexes) => indexes.size
+  }
+}
+
+fn Selection.index(self, at: Size) -> Size {
+  match self {
+    :first(_) => at
+    :listed(indexes) => indexes[at]
+  }
+}
+
+// Returns the repeats that a level's examples come from. Each that passed it has a path, and
+// examples come from different repeats, so no more are needed than there are examples.
+fn first_to_pass(outcomes: [Outcome], at: Size, wanted: Size) -> Selection {
+  var indexes = List<Size>()
+  for index, outcome in outcomes {
+    if indexes.size < wanted and outcome.ending_at(at) is :reached(_) { indexes.push(index) }
+  }
+
+  :listed(indexes)
 }
 
 // All that's kept of a repeat once its runs are gone.
@@ -160,7 +214,8 @@ fn play_repeats<State: Owned + Copy>(
   model: Model<State>,
   seed: i128,
   options: Options,
-  goal: Goal = :event,
+  selection: Selection,
+  goal: Goal,
   levels: [Score] = [],
 ) -> List<Outcome> {
   claim if fails ScoreIsNan {} { can_score_nan(model) }
@@ -179,13 +234,13 @@ fn play_repeats<State: Owned + Copy>(
   }
 
   var outcomes = List<Outcome>()
-  while outcomes.size < options.repeats {
+  while outcomes.size < selection.size() {
     done = outcomes.size
     wanted = examples.turns_needed(outcomes.map(outcome => outcome.paths.size), options.examples)
 
     // A proof can't follow a parallel pass that may fail, so the failure is passed on afterward.
-    played = parallel.filled_by(batch_size(done, options.repeats - done, wanted), at => {
-      rng = random.stream(seed, done + at)
+    played = parallel.filled_by(batch_size(done, selection.size() - done, wanted), at => {
+      rng = random.stream(seed, selection.index(done + at))
       Attempt.ended(play_repeat(model, options, goal, levels, wanted, rng)) catch e {
         match e {
           ScoreIsNan(_) => :score_is_nan

@@ -272,7 +272,8 @@ test "the number of examples doesn't change the estimate" {
 
 // Returns how many paths are in memory once the repeats have been played.
 fn paths_held(model: Model<Int>, seed: u64, options: Options) -> Int {
-  play_repeats(model, seed, options).sum(outcome => outcome.paths.size)
+  play_repeats(model, seed, options, :first(options.repeats), :event)
+    .sum(outcome => outcome.paths.size)
 }
 
 test "one example from each of many repeats doesn't keep every run's path" {
@@ -307,6 +308,10 @@ fn laden_status(laden: Laden, top: Int) -> Status {
   if laden.rung >= top { :reached } else if laden.rung < 0 { :missed } else { :running }
 }
 
+fn missed_at_top(laden: Laden, top: Int) -> Status {
+  if laden_status(laden, top) == :running { :running } else { :missed }
+}
+
 type LargeState = Int where 10_000 <= it <= 50_000
 type LongPath = Int where 2_000 <= it <= 5_000
 
@@ -328,11 +333,18 @@ test "a call needs memory for its runs' states and its examples' numbers, and no
   }
 
   options = Options { runs, repeats: 4, examples }
+  is_estimate = each(true, false)
 
   // That's 6 MB or so at most, and a state for each step of one path would be at least 20 MB.
   memory = 1_000_000 + 2 * (options.repeats * runs * bytes + examples * steps * 8)
   tasks.isolated(limits: tasks.Limits { memory }, () => {
-    _ = estimate(model, seed, options) catch NoEstimate(_) { return }
+    if is_estimate {
+      _ = estimate(model, seed, options) catch NoEstimate(_) { return }
+    } else {
+      // No run passes the higher level, so some repeats are played again for the lower one's paths.
+      no_event = Model { ..model, status: missed_at_top(_, steps) }
+      _ = curve(no_event, seed, [F64(steps - 1), F64(steps)], options)
+    }
   })
 }
 
