@@ -2,7 +2,7 @@
 import ./examples { Example }
 import ./rankings { Score }
 import ./splitting { Repeat }
-import ./summaries { NoEstimate, Summary, TooSmall, losses }
+import ./summaries { NoEstimate, Probability, Summary, TooSmall, losses }
 
 pub data Curve {
   // One for each level, lowest first.
@@ -27,6 +27,13 @@ pub data NoLevels {}
 
 // A level was NaN, which no score is above or below.
 pub data LevelIsNan {}
+
+// Every level has a probability, and none is far enough below the target.
+pub data TargetNotMet { target: Probability }
+
+// No level was shown to meet the target, and this is the lowest that has no probability. That
+// doesn't show that it's safe.
+pub data TargetUndecided { target: Probability, level: F64 }
 
 // Returns the levels lowest first, with equal ones given once.
 pub fn in_order(levels: [F64]) -> List<Score> fails NoLevels | LevelIsNan {
@@ -58,6 +65,21 @@ pub fn Point.summary(self) -> read Summary? {
   if @chance is :estimated(summary) { summary } else { none }
 }
 
+// Returns the lowest point whose probability plus two standard errors is at most the target.
+pub fn Curve.size_for(self, target: Probability) -> Point fails TargetNotMet | TargetUndecided {
+  // The margin can rise from one level to the next, so a binary search could miss the lowest.
+  if @points.first_where(point => point.meets(target)) is some(point) { return point }
+  if @points.first_where(point => point.chance is not :estimated(_)) is some(point) {
+    fail TargetUndecided { target, level: point.level }
+  }
+
+  fail TargetNotMet { target }
+}
+
+fn Point.meets(self, target: Probability) -> Bool {
+  @chance is :estimated(summary) and summary.probability + 2.0 * summary.standard_error <= target
+}
+
 Curve is Shown {
   fn text(self) -> Text { @points.map(point => "{point}").join("\n") }
 }
@@ -86,4 +108,18 @@ NoLevels is Shown {
 
 LevelIsNan is Shown {
   fn text(self) -> Text { "a level was NaN, so no score can be compared with it" }
+}
+
+TargetNotMet is Shown {
+  fn text(self) -> Text {
+    "no level's probability plus two standard errors is at most {@target}: try higher levels or more "
+      + "repeats"
+  }
+}
+
+TargetUndecided is Shown {
+  fn text(self) -> Text {
+    "no level was shown to meet the target of {@target}, and {@level} is the lowest level without a "
+      + "probability. That doesn't show that the level is safe"
+  }
 }

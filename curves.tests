@@ -340,3 +340,49 @@ test "when few repeats pass the examples' level, those few give all the examples
   expect summary_of(found.points[1]).died_out() > 380 and found.examples.size == options.examples
   expect found.examples == curve(model, seed, [3.0], options).examples
 }
+
+test "sizing gives the lowest level that meets the target, with its margin" {
+  found = curve(buffer(), 1, one_to(30))
+  expect found.size_for(1.0) == found.points[0]
+  expect found.size_for(1e-8).level == 27.0 and found.size_for(1e-9).level == 30.0
+
+  expect summary_of(found.points[29]).probability < 9.5e-10
+  expect found.size_for(9.5e-10) fails TargetNotMet(e)
+    and "{e}"
+      == "no level's probability plus two standard errors is at most 9.5e-10: try higher levels "
+        + "or more repeats"
+
+  expect curve(endless_buffer(), 1, one_to(40)).size_for(9.5e-10).level == 31.0
+}
+
+test "a level without a probability is never chosen, or called safe" {
+  found = curve(counter(), 1, [0.0, 4.0, 4.5, 5.0])
+  expect found.size_for(1.0).level == 0.0
+  expect found.size_for(0.5) fails TargetUndecided(e)
+    and e.level == 4.5
+    and "{e}"
+      == "no level was shown to meet the target of 0.5, and 4.5 is the lowest level without a "
+        + "probability. That doesn't show that the level is safe"
+}
+
+// Returns a curve with these repeats for the levels from 1 up.
+fn curve_of(levels: [List<Repeat>]) -> Curve {
+  points =
+    List.filled_by(levels.size, at => Point { level: F64(at + 1), chance: chance_from(levels[at]) })
+  Curve { points, example_level: none, examples: [] }
+}
+
+test "a margin that's exactly the target meets it, even if higher levels' margins are larger" {
+  // The margins are 1, 0.5, 0.75 and 0.375.
+  found = curve_of([
+    [:reached(1.0), :reached(1.0)],
+    [:reached(0.5), :reached(0.5)],
+    [:reached(0.5), :died_out(2.0)],
+    [:reached(0.25), :died_out(2.0)],
+    [:too_small, :died_out(2.0)],
+  ])
+
+  expect found.size_for(0.5).level == 2.0
+  expect found.size_for(F64.from_bits(0.5.bits() - 1)).level == 4.0
+  expect found.size_for(0.3) fails TargetUndecided(e) and e.level == 5.0
+}

@@ -31,6 +31,8 @@ pub type TooManySteps = runs.TooManySteps
 pub type StoppedEarly = models.StoppedEarly
 pub type NoLevels = curves.NoLevels
 pub type LevelIsNan = curves.LevelIsNan
+pub type TargetNotMet = curves.TargetNotMet
+pub type TargetUndecided = curves.TargetUndecided
 
 pub data Options {
   // The runs in each repeat. With more, each repeat is closer and less likely to die out.
