@@ -52,14 +52,47 @@ fn check_refuses(top: Int, too_small: Int, reached: Int) {
   fail Wrong { what: "it gave {found.summary}" }
 }
 
+fn check_walk_curve() {
+  found = odds.curve(walk(400), 1, [300.0, 323.0, 400.0])
+  is_right = "{found.points[0]}"
+      == "300: 3.452e-286 with a standard error of 1.2e-286, from 20 repeats"
+    and found.points[1].chance is :too_small(repeats)
+    and repeats.count(repeat => repeat is :too_small) == 11
+    and repeats.count(repeat => repeat is :reached(_)) == 9
+    and found.points[2].chance == :too_small(List.filled(20, odds.Repeat.too_small))
+    and found.example_level == 300.0
+    and found.examples.size == 3
+    and found.examples.all(
+      example => walk(400).replay(example.numbers).find(300) == example.numbers.size
+    )
+
+  if not is_right { fail Wrong { what: "the curve is {found}" } }
+}
+
+fn check_climb_curve(model: Model<Int>) {
+  found =
+    odds.curve(model, 1, [1.0, 3.0, 100.0, F64.infinity()], Options { runs: 100, repeats: 200 })
+  is_right = "{found}".lines() == [
+    "1: 1 with a standard error of 0, from 200 repeats",
+    "3: 0.2534 with a standard error of 0.0025, from 200 repeats",
+    "100: 0.009975 with a standard error of 0.0008, from 200 repeats",
+    "Infinity: 0.009975 with a standard error of 0.0008, from 200 repeats; "
+      + "the estimate fell below 2.2e-308 in 72",
+  ]
+
+  if not is_right { fail Wrong { what: "the curve is {found}" } }
+}
+
 fn main() {
   check_gives(
     walk(320),
     Options {},
     "2.257e-305 with a standard error of 6.5e-306, from 20 repeats",
   )
+
+  climb = Model { start: 0, step: jump_or_climb, score: height, status: climb_status }
   check_gives(
-    Model { start: 0, step: jump_or_climb, score: height, status: climb_status },
+    climb,
     Options { runs: 100, repeats: 200 },
     "0.009975 with a standard error of 0.0008, from 200 repeats; "
       + "the estimate fell below 2.2e-308 in 72",
@@ -67,4 +100,7 @@ fn main() {
 
   check_refuses(top: 323, too_small: 11, reached: 9)
   check_refuses(top: 400, too_small: 20, reached: 0)
+
+  check_walk_curve()
+  check_climb_curve(climb)
 }

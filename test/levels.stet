@@ -1,0 +1,50 @@
+// Checks that in the built package, a thousand levels take little longer than the highest alone.
+import odds { Model, Options, Status }
+import random
+import unix
+
+data Wrong { what: Text }
+
+// Each step adds an exponential term, so that scores hardly ever tie, or else misses.
+fn add_or_miss(edit total: F64, edit rng: random.Rng) {
+  total = if rng.chance(0.1) { -1.0 } else { total - (1.0 - rng.float()).ln() }
+}
+
+fn score(total: F64) -> F64 { total }
+
+fn status(total: F64, ceiling: F64) -> Status {
+  if 0.0 <= total < ceiling { :running } else { :missed }
+}
+
+// Other scripts run beside this one, so it goes by processor time and not by the clock.
+fn processor_time() -> Duration {
+  :ok(user, system, _) = Process.resource_usage() else fail Wrong { what: "the usage is unknown" }
+  1us * (user + system)
+}
+
+fn check_levels(ceiling: F64) {
+  model = Model { start: 0.0, step: add_or_miss, score, status: status(_, ceiling) }
+  levels = List.filled_by(1_000, at => F64(at + 1) / 5.0)
+  options = Options { runs: 3_000 }
+
+  start = processor_time()
+  alone = odds.curve(model, 1, levels.last_items(1), options)
+  middle = processor_time()
+  all = odds.curve(model, 1, levels, options)
+  (one, thousand) = (middle - start, processor_time() - middle)
+  Console.print("one level took {one}, and a thousand took {thousand}")
+
+  if all.points[999] != alone.points[0] or all.examples.size != 3 {
+    fail Wrong { what: "the last points are {all.points[999]} and {alone.points[0]}" }
+  }
+
+  // A search for each level would take 500 times as long.
+  if thousand > one * 3 { fail Wrong { what: "a thousand levels took too long" } }
+}
+
+fn main() {
+  check_levels(ceiling: F64.infinity())
+
+  // The highest levels have no probability, so some repeats are played again for the examples.
+  check_levels(ceiling: 190.0)
+}
