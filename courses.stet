@@ -1,7 +1,7 @@
 // The whole path of a run, which the claims talk about and the code never stores. It's defined by
 // replaying the user's model from the start, and shares no code with the search.
 import random
-import ./models { Model }
+import ./models { Goal, Model }
 import ./rankings { Progress, Score }
 
 // How far a state has got, by the user's own status and score. A NaN is no progress at all.
@@ -9,6 +9,14 @@ pub spec fn progress_of<State: Owned + Copy>(model: Model<State>, state: State) 
   if model.status(state) == :reached { return :reached }
   if model.status(state) == :missed or model.score(state).is_nan() { return :missed }
   :scored(Score(model.score(state)))
+}
+
+// The least progress that passes a goal.
+pub spec fn progress_for(goal: Goal) -> Progress {
+  match goal {
+    :event => :reached
+    :level(level) => :scored(level)
+  }
 }
 
 pub spec fn scores_nan<State: Owned + Copy>(model: Model<State>, state: State) -> Bool {
@@ -91,6 +99,34 @@ pub spec fn Course.branches_from<State: Owned + Copy>(
   @shared == parent.numbers(@shared.size) and parent.first_beats(model, level, @shared.size)
 }
 
+// Whether each state before this many steps is still running, and doesn't pass the goal.
+pub spec fn Course.stays_short_of<State: Owned + Copy>(
+  self,
+  model: Model<State>,
+  goal: Goal,
+  steps: Int,
+) -> Bool {
+  every at in 0..steps {
+    model.status(@state(model, at)) == :running and not model.passes(goal, @state(model, at))
+  }
+}
+
+// Whether some state on its way from the start to where it stops passes the goal.
+pub spec fn Course.passes<State: Owned + Copy>(self, model: Model<State>, goal: Goal) -> Bool {
+  any steps: Steps { @passes_at(model, goal, steps) }
+}
+
+pub spec fn Course.passes_at<State: Owned + Copy>(
+  self,
+  model: Model<State>,
+  goal: Goal,
+  steps: Steps,
+) -> Bool {
+  steps.count >= 0
+    and @outlasts(model, steps.count - 1)
+    and model.passes(goal, @state(model, steps.count))
+}
+
 // Whether the run stops, and this is the best progress on its way from the start to there.
 pub spec fn Course.has_best<State: Owned + Copy>(
   self,
@@ -114,6 +150,26 @@ pub spec fn Course.ends_with_best<State: Owned + Copy>(
 
 pub proof fn earlier_numbers_stay(course: Course, steps: Int) {
   claim every at in 0..steps + 1 { course.numbers(steps)[..at] == course.numbers(at) }
+}
+
+// So a search can tell whether a run has passed a goal from its best progress alone.
+pub proof fn best_decides_passing<State: Owned + Copy>(
+  course: Course,
+  model: Model<State>,
+  best: Progress,
+  goal: Goal,
+) {
+  require course.has_best(model, best)
+
+  claim course.passes(model, goal) == not best.is_behind(progress_for(goal))
+
+  prove every end: Steps {
+    if course.ends_with_best(model, best, end) and not best.is_behind(progress_for(goal)) {
+      every at in 0..end.count + 1 {
+        if course.progress(model, at) == best { course.passes_at(model, goal, Steps { count: at }) }
+      }
+    }
+  }
 }
 
 // A seed's generator, once it has given some numbers.

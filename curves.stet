@@ -37,10 +37,29 @@ pub data TargetUndecided { target: Probability, level: F64 }
 
 // Returns the levels lowest first, with equal ones given once.
 pub fn in_order(levels: [F64]) -> List<Score> fails NoLevels | LevelIsNan {
+  claim (fails NoLevels {}) == levels.is_empty()
+  claim (fails LevelIsNan {}) == levels.any(level => level.is_nan())
+  claim if succeeds {
+    result.size > 0 and every high in 0..result.size {
+      every low in 0..high { result[low] < result[high] }
+    }
+  }
+
+  claim if succeeds {
+    (every level in levels {
+      any kept in result { kept == level }
+    })
+      and every kept in result {
+        any level in levels { level == kept }
+      }
+  }
+
   if levels.is_empty() { fail NoLevels {} }
 
   var ordered = List<Score>()
-  for level in levels {
+  for at, level in levels {
+    invariant ordered.size == at and every done in 0..at { ordered[done] == levels[done] }
+
     // If -0 were kept, the point for 0 would depend on which of the two came first.
     ordered.push(Score.of(if level == 0.0 { 0.0 } else { level }) else fail LevelIsNan {})
   }
@@ -52,6 +71,8 @@ pub fn in_order(levels: [F64]) -> List<Score> fails NoLevels | LevelIsNan {
 
 // Sums up how the repeats ended for one level.
 pub fn chance_from(take repeats: List<Repeat>) -> Chance {
+  claim identical(result.repeats(), old repeats) and result.sums_up_its_repeats()
+
   Chance.estimated(summaries.summarize(repeats)) catch e {
     match take e {
       NoEstimate(lost) => :died_out(lost.repeats)
@@ -67,6 +88,36 @@ pub fn Point.summary(self) -> read Summary? {
 
 // Returns the lowest point whose probability plus two standard errors is at most the target.
 pub fn Curve.size_for(self, target: Probability) -> Point fails TargetNotMet | TargetUndecided {
+  spec any_meets = any point in @points { point.is_within(target) }
+  spec all_known = every point in @points { point.chance is :estimated(_) }
+
+  claim succeeds == any_meets
+  claim if succeeds {
+    result.is_within(target) and any point in @points { identical(point, result) }
+  }
+
+  claim if succeeds and @is_in_order() {
+    every point in @points {
+      if point.is_within(target) { not (point.level < result.level) }
+    }
+  }
+
+  // The user is never given a level that's likelier to be passed than they asked.
+  claim if succeeds {
+    result.chance is :estimated(summary)
+      and if summary.standard_error >= 0.0 { summary.probability <= target }
+  }
+
+  claim (fails TargetNotMet { .. }) == (not any_meets and all_known)
+  claim if fails TargetUndecided { level, .. } and @is_in_order() {
+    (any point in @points {
+      identical(point.level, level) and point.chance is not :estimated(_)
+    })
+      and every point in @points {
+        if point.level < level { point.chance is :estimated(_) }
+      }
+  }
+
   // The margin can rise from one level to the next, so a binary search could miss the lowest.
   if @points.first_where(point => point.meets(target)) is some(point) { return point }
   if @points.first_where(point => point.chance is not :estimated(_)) is some(point) {
@@ -78,6 +129,55 @@ pub fn Curve.size_for(self, target: Probability) -> Point fails TargetNotMet | T
 
 fn Point.meets(self, target: Probability) -> Bool {
   @chance is :estimated(summary) and summary.probability + 2.0 * summary.standard_error <= target
+}
+
+// The rule for sizing, for claims. It doesn't call `meets`, so that they check that too.
+spec fn Point.is_within(self, target: Probability) -> Bool {
+  match @chance {
+    :estimated(summary) => summary.probability + 2.0 * summary.standard_error <= target
+    :died_out(_) | :too_small(_) => false
+  }
+}
+
+internal spec fn Curve.is_in_order(self) -> Bool {
+  every high in 0..@points.size {
+    every low in 0..high { @points[low].level < @points[high].level }
+  }
+}
+
+// Whether the examples' level is the highest that has a probability, and none only if none has.
+internal spec fn Curve.shows_highest_level(self) -> Bool {
+  match @example_level {
+    none => every point in @points { point.chance is not :estimated(_) }
+    some(level) => (any point in @points { point.level == level and point.chance is :estimated(_) })
+      and every point in @points {
+        if point.level > level { point.chance is not :estimated(_) }
+      }
+  }
+}
+
+internal spec fn Chance.repeats(self) -> [Repeat] {
+  match self {
+    :estimated(summary) => summary.repeats
+    :died_out(repeats) | :too_small(repeats) => repeats
+  }
+}
+
+// Whether it follows an estimate's rules.
+internal spec fn Chance.sums_up_its_repeats(self) -> Bool {
+  opaque
+  match self {
+    :estimated(summary) => summary.repeats.size >= 2
+      and (every repeat in summary.repeats {
+        if repeat is :reached(estimate) { estimate > 0.0 }
+      })
+      and summary.repeats.any(repeat => repeat is :reached(_))
+      and (if summary.repeats.has(:too_small) { summary.probability >= 1e-290 })
+      and summaries.summarize(summary.repeats) returns summed
+      and identical(summed, summary)
+    :died_out(repeats) => every repeat in repeats { repeat is :died_out(_) }
+    :too_small(repeats) => repeats.has(:too_small)
+  }
 }
 
 Curve is Shown {

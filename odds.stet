@@ -3,6 +3,8 @@
 
 pub module
 
+part proofs/odds
+
 import parallel
 import random
 import ./courses { can_outlast, can_score_nan }
@@ -11,7 +13,7 @@ import ./examples
 import ./models { Goal }
 import ./rankings { Score }
 import ./runs { Leg, numbers_in }
-import ./splitting { Population, RunCount }
+import ./splitting { Population, RunCount, ending_is_unique, is_at_least }
 import ./summaries
 
 pub type Model<State: Owned + Copy> = models.Model<State>
@@ -73,18 +75,18 @@ pub fn estimate<State: Owned + Copy>(
 
   // What's reported, with or without an estimate, is how the repeats really ended.
   claim if succeeds {
-    were_played(result.summary.repeats, model, seed, options.runs, options.max_steps)
+    were_played(result.summary.repeats, model, seed, options, :event)
   }
 
   claim if fails NoEstimate { repeats } {
     repeats.size == options.repeats
-      and were_played(repeats, model, seed, options.runs, options.max_steps)
+      and were_played(repeats, model, seed, options, :event)
       and every repeat in repeats { repeat is :died_out(_) }
   }
 
   claim if fails TooSmall { repeats } {
     repeats.size == options.repeats
-      and were_played(repeats, model, seed, options.runs, options.max_steps)
+      and were_played(repeats, model, seed, options, :event)
       and repeats.has(:too_small)
   }
 
@@ -115,6 +117,50 @@ pub fn curve<State: Owned + Copy>(
   levels: [F64],
   options: Options = Options {},
 ) -> Curve fails NoLevels | LevelIsNan | ScoreIsNan | TooManySteps {
+  claim (fails NoLevels {}) == levels.is_empty()
+  claim (fails LevelIsNan {}) == levels.any(level => level.is_nan())
+  claim if fails ScoreIsNan {} { can_score_nan(model) }
+  claim if fails TooManySteps { limit } { limit == options.max_steps and can_outlast(model, limit) }
+
+  claim if succeeds { result.is_in_order() }
+  claim if succeeds {
+    (every level in levels {
+      any point in result.points { point.level == level }
+    })
+      and every point in result.points {
+        any level in levels { level == point.level }
+      }
+  }
+
+  // Each point sums up how the repeats end for its own level, whatever the other levels are.
+  claim if succeeds {
+    every point in result.points { is_point_of(point, model, seed, options) }
+  }
+
+  // No repeat's estimate rises from one level to the next.
+  claim if succeeds {
+    every at in 1..result.points.size {
+      spec (lower, higher) =
+        (result.points[at - 1].chance.repeats(), result.points[at].chance.repeats())
+      every index in 0..options.repeats { does_not_rise(lower[index], higher[index]) }
+    }
+  }
+
+  claim if succeeds { result.shows_highest_level() }
+  claim if succeeds and result.example_level is none { result.examples.is_empty() }
+  claim if succeeds and result.example_level is some(level) {
+    not level.is_nan() and every example in result.examples {
+      model.leads_to(:level(level), example.numbers) and example.numbers.size <= options.max_steps
+    }
+  }
+
+  claim if succeeds and result.example_level is not none {
+    min(options.examples, 1) <= result.examples.size <= options.examples
+  }
+
+  // The search's own records are right, before they're checked.
+  claim before examples.play_back(_, legs, goal) { model.leads_to(goal, numbers_in(legs)) }
+
   ordered = curves.in_order(levels)
   highest = ordered.size - 1
   all = Selection.first(options.repeats)
@@ -123,6 +169,20 @@ pub fn curve<State: Owned + Copy>(
 
   var points = List<Point>()
   for at, level in ordered {
+    invariant points.size == at and every done in 0..at {
+      identical(points[done].level, F64(ordered[done]))
+        and is_point_of(points[done], model, seed, options)
+        and (if points[done].chance is :estimated(_) {
+          any outcome in outcomes { outcome.ending_at(done) is :reached(_) }
+        })
+    }
+
+    invariant every done in 0..at {
+      every index, outcome in outcomes {
+        identical(points[done].chance.repeats()[index], outcome.ending_at(done))
+      }
+    }
+
     chance = curves.chance_from(outcomes.map(outcome => outcome.ending_at(at)))
     points.push(Point { level, chance })
   }
@@ -134,8 +194,20 @@ pub fn curve<State: Owned + Copy>(
   // for every level. So if that has no probability, a few of them are played again.
   goal = Goal.level(ordered[shown])
   if shown < highest {
-    outcomes =
-      play_repeats(model, seed, options, first_to_pass(outcomes, shown, options.examples), goal)
+    again = first_to_pass(outcomes, shown, options.examples)
+    spec earlier = outcomes
+    outcomes = play_repeats(model, seed, options, again, goal)
+    proof if again.size() > 0 {
+      spec index = again.index(0)
+      endings_agree(
+        earlier[index].ending_at(shown),
+        outcomes[0].repeat,
+        model,
+        options,
+        goal,
+        random.stream(seed, index),
+      )
+    }
   }
 
   Curve {
@@ -175,6 +247,16 @@ fn Selection.index(self, at: Size) -> Size {
 // Returns the repeats that a level's examples come from. Each that passed it has a path, and
 // examples come from different repeats, so no more are needed than there are examples.
 fn first_to_pass(outcomes: [Outcome], at: Size, wanted: Size) -> Selection {
+  claim result.size() <= wanted
+  claim if wanted > 0 and outcomes.any(outcome => outcome.ending_at(at) is :reached(_)) {
+    result.size() > 0
+  }
+
+  claim every chosen in 0..result.size() {
+    result.index(chosen) < outcomes.size
+      and outcomes[result.index(chosen)].ending_at(at) is :reached(_)
+  }
+
   var indexes = List<Size>()
   for index, outcome in outcomes {
     if indexes.size < wanted and outcome.ending_at(at) is :reached(_) { indexes.push(index) }
@@ -203,11 +285,12 @@ type Attempt = ended(Outcome) | score_is_nan | too_many_steps
 spec fn Outcome.has_examples<State: Owned + Copy>(
   self,
   model: Model<State>,
+  goal: Goal,
   wanted: Size,
   max_steps: Size,
 ) -> Bool {
   @paths.is_empty() == (wanted == 0 or @repeat is not :reached(_)) and every legs in @paths {
-    model.leads_to_event(numbers_in(legs)) and numbers_in(legs).size <= max_steps
+    model.leads_to(goal, numbers_in(legs)) and numbers_in(legs).size <= max_steps
   }
 }
 
@@ -220,18 +303,24 @@ fn play_repeats<State: Owned + Copy>(
   goal: Goal,
   levels: [Score] = [],
 ) -> List<Outcome> {
+  // This isn't a `proved require`, which each importer's release would have to prove again.
+  spec are_in_order = lead_up_to(levels, goal)
+
   claim if fails ScoreIsNan {} { can_score_nan(model) }
-  claim if fails TooManySteps { limit } { limit == options.max_steps and can_outlast(model, limit) }
-  claim if succeeds { result.size == options.repeats }
-  claim if succeeds {
+  claim if fails TooManySteps { limit } and are_in_order {
+    limit == options.max_steps and can_outlast(model, limit)
+  }
+
+  claim if succeeds { result.size == selection.size() }
+  claim if succeeds and are_in_order {
     every index, outcome in result {
-      ends_as(outcome.repeat, model, options.runs, options.max_steps, random.stream(seed, index))
+      outcome.has_endings(model, options, goal, levels, random.stream(seed, selection.index(index)))
     }
   }
 
-  claim if succeeds {
+  claim if succeeds and are_in_order {
     every outcome in result {
-      outcome.has_examples(model, options.examples, options.max_steps)
+      outcome.has_examples(model, goal, options.examples, options.max_steps)
     }
   }
 
@@ -282,17 +371,34 @@ fn play_repeat<State: Owned + Copy>(
   wanted: Size,
   take rng: random.Rng,
 ) -> Outcome {
-  spec size = options.runs
-  spec max_steps = options.max_steps
+  spec are_in_order = lead_up_to(levels, goal)
 
   claim if fails ScoreIsNan {} { can_score_nan(model) }
-  claim if fails TooManySteps { .. } { can_outlast(model, max_steps) }
-  claim if succeeds { ends_as(result.repeat, model, size, max_steps, old rng) }
-  claim if succeeds { result.has_examples(model, wanted, max_steps) }
+  claim if fails TooManySteps { .. } and are_in_order { can_outlast(model, options.max_steps) }
+  claim if succeeds and are_in_order { result.has_endings(model, options, goal, levels, old rng) }
+  claim if succeeds and are_in_order { result.has_examples(model, goal, wanted, options.max_steps) }
 
   var population = Population.new(model, options.runs, options.max_steps, rng)
+  spec start = population
   var passed = List<F64>()
-  for level in levels {
+  for at, level in levels {
+    invariant passed.size == at and population.is_ready()
+    invariant if are_in_order {
+      population.is_sound(model) and population.is_short_of(model, goal_at(levels, goal, at))
+    }
+
+    invariant if are_in_order {
+      start.goes_through(population, model, goal_at(levels, goal, at))
+    }
+
+    invariant every done in 1..at { passed[done] <= passed[done - 1] }
+    invariant if passed.last() is some(last) { population.weight() <= last }
+    invariant if are_in_order {
+      every done in 0..at {
+        start.comes_to(model, :level(levels[done]), :reached(passed[done]))
+      }
+    }
+
     repeat = population.play(model, :level(level))
     :reached(estimate) = repeat else return Outcome { passed, repeat, paths: [] }
     passed.push(estimate)
@@ -303,16 +409,63 @@ fn play_repeat<State: Owned + Copy>(
   Outcome { passed, repeat, paths }
 }
 
-// Whether these are the endings of repeats of this size, each with its own stream of the seed.
+// The level at this position, where the goal comes last.
+spec fn goal_at(levels: [Score], goal: Goal, at: Int) -> Goal {
+  if levels.get(at) is some(level) { :level(level) } else { goal }
+}
+
+spec fn lead_up_to(levels: [Score], goal: Goal) -> Bool {
+  every high in 0..levels.size + 1 {
+    every low in 0..high {
+      is_at_least(goal_at(levels, goal, high), goal_at(levels, goal, low))
+    }
+  }
+}
+
+spec fn Outcome.has_endings<State: Owned + Copy>(
+  self,
+  model: Model<State>,
+  options: Options,
+  goal: Goal,
+  levels: [Score],
+  rng: random.Rng,
+) -> Bool {
+  opaque
+  @passed.size <= levels.size
+    and (every at in 0..levels.size { does_not_rise(@ending_at(at), @ending_at(at + 1)) })
+    and ends_as(@repeat, model, options.runs, options.max_steps, goal, rng)
+    and every at in 0..levels.size {
+      ends_as(@ending_at(at), model, options.runs, options.max_steps, :level(levels[at]), rng)
+    }
+}
+
+// A repeat that doesn't reach a level counts as 0 for it.
+spec fn does_not_rise(lower: Repeat, higher: Repeat) -> Bool {
+  if higher is :reached(estimate) { lower is :reached(limit) and estimate <= limit }
+}
+
+spec fn is_point_of<State: Owned + Copy>(
+  point: Point,
+  model: Model<State>,
+  seed: i128,
+  options: Options,
+) -> Bool {
+  point.chance.sums_up_its_repeats()
+    and point.chance.repeats().size == options.repeats
+    and not point.level.is_nan()
+    and were_played(point.chance.repeats(), model, seed, options, :level(point.level))
+}
+
+// Whether these are the endings of repeats for the goal, each with its own stream of the seed.
 spec fn were_played<State: Owned + Copy>(
   repeats: [Repeat],
   model: Model<State>,
   seed: i128,
-  size: RunCount,
-  max_steps: Size,
+  options: Options,
+  goal: Goal,
 ) -> Bool {
   every index, repeat in repeats {
-    ends_as(repeat, model, size, max_steps, random.stream(seed, index))
+    ends_as(repeat, model, options.runs, options.max_steps, goal, random.stream(seed, index))
   }
 }
 
@@ -321,20 +474,12 @@ spec fn ends_as<State: Owned + Copy>(
   model: Model<State>,
   size: RunCount,
   max_steps: Size,
+  goal: Goal,
   rng: random.Rng,
 ) -> Bool {
   opaque
-  ending_of(model, size, max_steps, rng) returns ending and identical(ending, repeat)
-}
-
-// How a repeat ends, for claims. `play_repeat` doesn't call it, so that they check what that passes
-// on.
-fn ending_of<State: Owned + Copy>(
-  model: Model<State>,
-  size: RunCount,
-  max_steps: Size,
-  take rng: random.Rng,
-) -> Repeat {
-  var population = Population.new(model, size, max_steps, rng)
-  population.play(model)
+  Population.new(model, size, max_steps, rng) returns _
+    and if Population.new(model, size, max_steps, rng) returns start {
+      start.comes_to(model, goal, repeat)
+    }
 }

@@ -171,6 +171,11 @@ test "of several repeats that fail, the earliest gives its failure" {
   expect seen.size == 2
 }
 
+fn ending_of(model: Model<Int>, size: RunCount, max_steps: Size, take rng: random.Rng) -> Repeat {
+  var population = Population.new(model, size, max_steps, rng)
+  population.play(model)
+}
+
 // Plays one repeat at a time, and returns the text of the first failure.
 fn first_failure(model: Model<Int>, seed: Int, options: Options) -> Text? {
   for index in 0..options.repeats {

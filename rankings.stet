@@ -73,6 +73,7 @@ pub fn Ranking.drop_worst(edit self) -> List<Entry> {
   claim every entry in @entries() { worst.is_behind(entry.best) }
   claim result.size == before.count(entry => entry.best == worst)
   claim identical(@weight, old @weight * (F64(before.size - result.size) / F64(before.size)))
+  claim @weight <= old @weight
 
   level = @worst()
   total = @heap.size
@@ -90,8 +91,17 @@ pub fn Ranking.drop_worst(edit self) -> List<Entry> {
   prove every entry in @heap.items() { level.is_behind(entry.best) }
   prove @heap.items().count(entry => entry.best == level) == 0
   prove dropped.count(entry => entry.best == level) == dropped.size
+  proof shares_never_add(@weight, total - dropped.size, total)
   @weight *= F64(total - dropped.size) / F64(total)
   dropped
+}
+
+proof fn shares_never_add(weight: F64, part: Size, whole: Size) {
+  require 0.0 <= weight <= 1.0, part <= whole, whole > 0
+
+  claim weight * (F64(part) / F64(whole)) <= weight
+
+  prove 0.0 <= F64(part) / F64(whole) <= 1.0
 }
 
 fn is_worse(a: Entry, b: Entry) -> Bool { a.best.is_behind(b.best) }

@@ -139,14 +139,14 @@ pub fn Run.branch(edit self, model: Model<State>, level: Progress, seed: u64) ->
 // end. The checkpoint can't be beyond that state.
 pub fn Run.finish(take self, model: Model<State>, goal: Goal = :event) -> List<Leg> {
   spec course = (old self).course()
-  spec has_reached = (old self).has_reached(model)
+  spec has_passed = (old self).has_passed(model, goal)
 
-  claim if has_reached { model.leads_to_event(numbers_in(result)) }
-  claim if has_reached { course.outlasts(model, numbers_in(result).size - 1) }
+  claim if has_passed { model.leads_to(goal, numbers_in(result)) }
+  claim if has_passed { course.outlasts(model, numbers_in(result).size - 1) }
 
   while model.status_toward(goal, @checkpoint) == :running {
     invariant @course() == course
-    invariant if has_reached { @can_branch(model, :reached) }
+    invariant if has_passed { @is_short_of(model, goal) }
 
     @advance(model)
   }
@@ -213,8 +213,13 @@ pub spec fn Run.can_branch(self, model: Model<State>, level: Progress) -> Bool {
   @is_on_course(model) and @course().stays_within(model, level, @position())
 }
 
-pub spec fn Run.has_reached(self, model: Model<State>) -> Bool {
-  @can_branch(model, :reached) and @course().has_best(model, :reached)
+// Whether the checkpoint hasn't gone past the run's first state that passes the goal.
+pub spec fn Run.is_short_of(self, model: Model<State>, goal: Goal) -> Bool {
+  @is_on_course(model) and @course().stays_short_of(model, goal, @position())
+}
+
+pub spec fn Run.has_passed(self, model: Model<State>, goal: Goal) -> Bool {
+  @is_short_of(model, goal) and @course().passes(model, goal)
 }
 
 // Whether no state before the checkpoint is better than it, as in a new run or a new branch.

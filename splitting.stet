@@ -5,7 +5,7 @@
 part proofs/splitting
 
 import random
-import ./courses { Course, Steps, can_outlast, can_score_nan }
+import ./courses { Course, Steps, best_decides_passing, can_outlast, can_score_nan, progress_for }
 import ./models { Goal, Model }
 import ./rankings { Entry, Progress, Ranking }
 import ./runs { Leg, Run, ScoreIsNan, TooManySteps, numbers_in }
@@ -41,6 +41,9 @@ pub fn Population.new(
   claim if succeeds { result.is_ready() and result.ranking.weight == 1.0 }
   claim if succeeds { result.runs.size == size and result.is_sound(model) }
   claim if succeeds { result.max_steps == max_steps }
+  claim if succeeds {
+    every goal: Goal { result.is_short_of(model, goal) }
+  }
 
   var population = Population<State> { runs: [], ranking: Ranking.new(), max_steps, rng }
   for at in 0..size {
@@ -63,23 +66,48 @@ pub fn Population.new(
 pub fn Population.play(edit self, model: Model<State>, goal: Goal = :event) -> Repeat {
   require @is_ready()
 
-  spec was_sound = (old self).is_sound(model)
+  spec was_sound = (old self).is_sound(model) and (old self).is_short_of(model, goal)
 
   claim if fails ScoreIsNan {} { can_score_nan(model) }
   claim if fails TooManySteps { .. } and was_sound { can_outlast(model, @max_steps) }
-  claim if succeeds { @has_ended_as(result) }
-  claim if succeeds and was_sound { @paths_agree_with(model, result) }
+  claim if succeeds { @has_ended_as(result, goal) }
+  claim if succeeds and was_sound { @paths_agree_with(model, result, goal) }
   claim if succeeds { @runs.size == old @runs.size }
+  claim if succeeds { (old self).comes_to(model, goal, result) }
+
+  // Playing on to a higher goal gives what going straight there would have.
+  claim if succeeds and result is :reached(estimate) {
+    @is_ready() and estimate == @ranking.weight and estimate <= old @ranking.weight
+  }
+
+  claim if succeeds and result is :reached(_) and was_sound { @is_sound(model) }
+  claim if succeeds and result is :reached(_) { (old self).goes_through(self, model, goal) }
+  claim if succeeds and result is not :reached(_) {
+    every higher: Goal {
+      if is_at_least(higher, goal) { (old self).comes_to(model, higher, result) }
+    }
+  }
 
   loop {
     // So what a round claims of a sound population holds in every round.
-    invariant if was_sound { @is_sound(model) }
+    invariant if was_sound { @is_sound(model) and @is_short_of(model, goal) }
+    invariant @is_ready() and @ranking.weight <= old @ranking.weight
+    invariant (old self).goes_through(self, model, goal)
 
+    spec before = self
+    proof if was_sound { ranking_decides_passing(self, model, goal) }
     if goal is :level(level) and not @ranking.worst().is_behind(:scored(level)) {
+      proof stops_when_passed(self, model, goal)
       return :reached(@ranking.weight)
     }
 
-    if @play_round(model) is some(ending) { return ending }
+    played = @play_round(model)
+    proof if before.has_passed(goal) { stops_when_passed(before, model, goal) }
+    proof if not before.has_passed(goal) { round_is_shared(before, self, played, model, goal) }
+    if played is some(ending) { return ending }
+    proof if was_sound {
+      checkpoints_stay_short(@runs, model, before.ranking.worst(), goal)
+    }
   }
 }
 
@@ -99,12 +127,22 @@ fn Population.play_round(edit self, model: Model<State>) -> Repeat? {
     (result is some(:died_out(_))) == (all_tied and not all_reached)
   }
 
-  claim if succeeds and result is some(ending) { @has_ended_as(ending) }
-  claim if succeeds and all_reached { identical(@ranking.weight, old @ranking.weight) }
-  claim if succeeds and result is none { @is_ready() }
+  claim if succeeds and result is some(ending) { @has_ended_as(ending, :event) }
+  claim if succeeds and all_reached { identical(self, old self) }
+  claim if succeeds and result is none { @is_ready() and @ranking.weight <= old @ranking.weight }
   claim if succeeds { @runs.size == old @runs.size }
-  claim if succeeds and was_sound and result is some(ending) { @paths_agree_with(model, ending) }
+  claim if succeeds and was_sound and result is some(ending) {
+    @paths_agree_with(model, ending, :event)
+  }
+
   claim if succeeds and was_sound and result is none { @is_sound(model) }
+  claim if succeeds and was_sound and result is none {
+    every run in @runs { run.can_branch(model, (old @ranking).worst()) }
+  }
+
+  claim if succeeds and result is some(:died_out(some(score))) {
+    (old @ranking).worst() is :scored(worst) and worst == score
+  }
 
   // Each run that was tied for the worst is now a branch from a better one, and the rest are as
   // they were.
@@ -129,6 +167,7 @@ fn Population.play_round(edit self, model: Model<State>) -> Repeat? {
   level = @ranking.worst()
   proof if was_sound and all_tied { tied_entries_are_tied_paths(self, model, level) }
   proof if was_sound { level_can_rise(@runs, model, level, :reached) }
+  proof if was_sound { ranking_decides_passing(self, model, :event) }
   if level is :reached { return :reached(@ranking.weight) }
 
   dropped = @ranking.drop_worst()
@@ -230,13 +269,13 @@ pub fn Population.paths(
   wanted: Size,
   goal: Goal = :event,
 ) -> List<List<Leg>> {
-  spec all_reached = every run in @runs { run.has_reached(model) }
+  spec all_passed = every run in @runs { run.has_passed(model, goal) }
 
-  claim if all_reached {
-    every legs in result { model.leads_to_event(numbers_in(legs)) }
+  claim if all_passed {
+    every legs in result { model.leads_to(goal, numbers_in(legs)) }
   }
 
-  claim if all_reached and all_stop_within(@runs, model, @max_steps) {
+  claim if all_passed and all_stop_within(@runs, model, @max_steps) {
     every legs in result { numbers_in(legs).size <= @max_steps }
   }
 
@@ -252,14 +291,72 @@ pub fn Population.paths(
 }
 
 // The limit is written out, so that it doesn't come from the code that it judges.
-spec fn Population.has_ended_as(self, ending: Repeat) -> Bool {
+spec fn Population.has_ended_as(self, ending: Repeat, goal: Goal) -> Bool {
   match ending {
     :reached(estimate) => 2.2250738585072014e-308 <= estimate <= 1.0
       and estimate == @ranking.weight
-      and every entry in @ranking.entries() { entry.best is :reached }
+      and @has_passed(goal)
     :died_out(_) => @ranking.entries().is_empty()
     :too_small => @ranking.weight < 2.2250738585072014e-308
   }
+}
+
+pub spec fn Population.weight(self) -> F64 { @ranking.weight }
+
+spec fn Population.has_passed(self, goal: Goal) -> Bool {
+  every entry in @ranking.entries() { not entry.best.is_behind(progress_for(goal)) }
+}
+
+// Whether this is how the repeat ends for the goal. It's defined one round at a time, and knows of
+// no other level.
+pub spec fn Population.comes_to(self, model: Model<State>, goal: Goal, ending: Repeat) -> Bool {
+  opaque
+  any rounds: Steps { @ends_after(model, goal, ending, rounds) }
+}
+
+spec fn Population.ends_after(
+  self,
+  model: Model<State>,
+  goal: Goal,
+  ending: Repeat,
+  rounds: Steps,
+) -> Bool {
+  decreases max(rounds.count, 0)
+
+  if @has_passed(goal) { return identical(ending, :reached(@ranking.weight)) }
+  rounds.count > 0 and @after_round(model) returns (next, played) and match played {
+    some(last) => identical(last, ending)
+    none => next.ends_after(model, goal, ending, Steps { count: rounds.count - 1 })
+  }
+}
+
+// Returns what a round leads to, for claims.
+fn Population.after_round(self, model: Model<State>) -> (Population<State>, Repeat?) {
+  var next = copy self
+  played = next.play_round(model)
+  (next, played)
+}
+
+// Whether it ends as the later population does, for this goal and all higher ones.
+pub spec fn Population.goes_through(
+  self,
+  later: Population<State>,
+  model: Model<State>,
+  goal: Goal,
+) -> Bool {
+  every higher: Goal, ending: Repeat {
+    if is_at_least(higher, goal) and later.comes_to(model, higher, ending) {
+      @comes_to(model, higher, ending)
+    }
+  }
+}
+
+pub spec fn is_at_least(goal: Goal, other: Goal) -> Bool {
+  not progress_for(goal).is_behind(progress_for(other))
+}
+
+pub spec fn Population.is_short_of(self, model: Model<State>, goal: Goal) -> Bool {
+  every run in @runs { run.is_short_of(model, goal) }
 }
 
 // Holds between rounds: there are as many runs ranked as there were at the start. The claims prove
@@ -280,10 +377,16 @@ pub spec fn Population.is_sound(self, model: Model<State>) -> Bool {
 }
 
 // What an ending says about the runs' whole paths.
-pub spec fn Population.paths_agree_with(self, model: Model<State>, ending: Repeat) -> Bool {
+pub spec fn Population.paths_agree_with(
+  self,
+  model: Model<State>,
+  ending: Repeat,
+  goal: Goal,
+) -> Bool {
   all_stop_within(@runs, model, @max_steps) and match ending {
-    :reached(_) => every run in @runs { run.has_reached(model) }
+    :reached(_) => every run in @runs { run.has_passed(model, goal) }
     :died_out(some(score)) => not score.is_nan()
+      and Progress.scored(score).is_behind(progress_for(goal))
       and every run in @runs { run.course().has_best(model, :scored(score)) }
     :died_out(none) => model.status(model.start) == :missed
     :too_small => true

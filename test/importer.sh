@@ -38,8 +38,13 @@ fn status(world: World) -> Status {
 
 fn main() -> u8 {
   start = World { names: Map(), tree: :leaf, left: 15 }
-  summary = odds.estimate(Model { start, step: grow(_, _, 0.2), score, status }, 1).summary
+  model = Model { start, step: grow(_, _, 0.2), score, status }
+  summary = odds.estimate(model, 1).summary
   Console.print("{summary}")
+
+  // Only the event passes level 10, and passing 9 takes 9 successes in 14 tries, or 3.8e-4.
+  point = odds.curve(model, 1, [8.0, 9.0, 10.0]).size_for(2.5e-4)
+  if point.level != 10.0 or point.summary() != summary { return 1 }
 
   // The chance of at least 10 successes in 15 tries.
   exact = 1.13225662464e-4

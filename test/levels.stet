@@ -5,15 +5,15 @@ import unix
 
 data Wrong { what: Text }
 
-// Each step adds an exponential term, so that scores hardly ever tie, or else misses.
-fn add_or_miss(edit total: F64, edit rng: random.Rng) {
-  total = if rng.chance(0.1) { -1.0 } else { total - (1.0 - rng.float()).ln() }
+// Each step adds one of very many amounts, so that scores hardly ever tie, or else misses.
+fn add_or_miss(edit total: Int, edit rng: random.Rng) {
+  total = if rng.chance(0.1) { -1 } else { total + rng.below(2_000_000) }
 }
 
-fn score(total: F64) -> F64 { total }
+fn score(total: Int) -> F64 { F64(total) }
 
-fn status(total: F64, ceiling: F64) -> Status {
-  if 0.0 <= total < ceiling { :running } else { :missed }
+fn status(total: Int, ceiling: Int) -> Status {
+  if 0 <= total < ceiling { :running } else { :missed }
 }
 
 // Other scripts run beside this one, so it goes by processor time and not by the clock.
@@ -22,9 +22,9 @@ fn processor_time() -> Duration {
   1us * (user + system)
 }
 
-fn check_levels(ceiling: F64) {
-  model = Model { start: 0.0, step: add_or_miss, score, status: status(_, ceiling) }
-  levels = List.filled_by(1_000, at => F64(at + 1) / 5.0)
+fn check_levels(ceiling: Int) {
+  model = Model { start: 0, step: add_or_miss, score, status: status(_, ceiling) }
+  levels = List.filled_by(1_000, at => F64(at + 1) * 200_000.0)
   options = Options { runs: 3_000 }
 
   start = processor_time()
@@ -43,8 +43,8 @@ fn check_levels(ceiling: F64) {
 }
 
 fn main() {
-  check_levels(ceiling: F64.infinity())
+  check_levels(ceiling: Int.max_value())
 
   // The highest levels have no probability, so some repeats are played again for the examples.
-  check_levels(ceiling: 190.0)
+  check_levels(ceiling: 190_000_000)
 }

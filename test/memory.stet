@@ -31,6 +31,11 @@ fn main() {
     if jobs.size != 1_000 { fail Wrong { what: "an example ends with {jobs.size} jobs" } }
   }
 
+  curve = odds.curve(queue, 1, [10.0, 900.0], Options { runs: 100, repeats: 4 })
+  if curve.examples.size != 3 or curve.examples.any(example => example.numbers.size < 50_000) {
+    fail Wrong { what: "the curve's examples aren't three long ones" }
+  }
+
   :ok(_, _, peak) = Process.resource_usage() else fail Wrong { what: "the peak memory is unknown" }
   Console.print("peak memory: {peak / 1_000_000} MB")
   if peak >= 100_000_000 { fail Wrong { what: "the peak memory isn't under 100 MB" } }

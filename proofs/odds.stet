@@ -1,0 +1,34 @@
+// A lemma for the proof of a curve.
+
+part of odds
+
+// A repeat has one ending for a goal, so `were_played` leaves no room for other levels to matter.
+proof fn endings_agree<State: Owned + Copy>(
+  a: Repeat,
+  b: Repeat,
+  model: Model<State>,
+  options: Options,
+  goal: Goal,
+  rng: random.Rng,
+) {
+  require ends_as(a, model, options.runs, options.max_steps, goal, rng)
+  require ends_as(b, model, options.runs, options.max_steps, goal, rng)
+
+  claim identical(a, b)
+
+  prove Population.new(model, options.runs, options.max_steps, rng) returns _ by {
+    unfold ends_as(a, model, options.runs, options.max_steps, goal, rng)
+  }
+
+  if Population.new(model, options.runs, options.max_steps, rng) returns start {
+    prove start.comes_to(model, goal, a) by {
+      unfold ends_as(a, model, options.runs, options.max_steps, goal, rng)
+    }
+
+    prove start.comes_to(model, goal, b) by {
+      unfold ends_as(b, model, options.runs, options.max_steps, goal, rng)
+    }
+
+    ending_is_unique(start, model, goal, a, b)
+  }
+}
