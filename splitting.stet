@@ -181,7 +181,6 @@ fn Population.play_round(edit self, model: Model<State>) -> Repeat? {
   if @ranking.weight < F64.smallest_normal() { return :too_small }
 
   @refill(model, level, dropped)
-  proof if was_sound { level_can_rise(@runs, model, level, @ranking.worst()) }
 
   prove every entry in dropped {
     if was_sound {

@@ -16,19 +16,7 @@ proof fn endings_agree<State: Owned + Copy>(
 
   claim identical(a, b)
 
-  prove Population.new(model, options.runs, options.max_steps, rng) returns _ by {
-    unfold ends_as(a, model, options.runs, options.max_steps, goal, rng)
-  }
-
   if Population.new(model, options.runs, options.max_steps, rng) returns start {
-    prove start.comes_to(model, goal, a) by {
-      unfold ends_as(a, model, options.runs, options.max_steps, goal, rng)
-    }
-
-    prove start.comes_to(model, goal, b) by {
-      unfold ends_as(b, model, options.runs, options.max_steps, goal, rng)
-    }
-
     ending_is_unique(start, model, goal, a, b)
   }
 }

@@ -116,8 +116,6 @@ proof fn stops_when_passed<State: Owned + Copy>(
   require population.has_passed(goal)
 
   claim population.comes_to(model, goal, ending)
-
-  prove population.ends_after(model, goal, ending, Steps { count: 0 })
 }
 
 // A round that's played on the way to a goal is played on the way to every higher one.
