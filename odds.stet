@@ -167,25 +167,41 @@ pub fn curve<State: Owned + Copy>(
   var outcomes =
     play_repeats(model, seed, options, all, :level(ordered[highest]), ordered[..highest])
 
-  var points = List<Point>()
-  for at, level in ordered {
-    invariant points.size == at and every done in 0..at {
-      identical(points[done].level, F64(ordered[done]))
-        and is_point_of(points[done], model, seed, options)
-        and (if points[done].chance is :estimated(_) {
-          any outcome in outcomes { outcome.ending_at(done) is :reached(_) }
-        })
-    }
-
-    invariant every done in 0..at {
-      every index, outcome in outcomes {
-        identical(points[done].chance.repeats()[index], outcome.ending_at(done))
-      }
-    }
-
+  points = parallel.filled_by(ordered.size, at => {
     chance = curves.chance_from(outcomes.map(outcome => outcome.ending_at(at)))
-    points.push(Point { level, chance })
+    Point { level: ordered[at], chance }
+  })
+
+  prove every at, point in points {
+    identical(point.level, F64(ordered[at])) and point.chance.repeats().size == outcomes.size
   }
+
+  prove every at, point in points {
+    every index, outcome in outcomes {
+      identical(point.chance.repeats()[index], outcome.ending_at(at))
+    }
+  }
+
+  prove every at, level in ordered {
+    every index, outcome in outcomes {
+      ends_as(
+        outcome.ending_at(at),
+        model,
+        options.runs,
+        options.max_steps,
+        :level(level),
+        random.stream(seed, index),
+      )
+    }
+  }
+
+  prove every at in 1..ordered.size {
+    every outcome in outcomes {
+      does_not_rise(outcome.ending_at(at - 1), outcome.ending_at(at))
+    }
+  }
+
+  prove every point in points { is_point_of(point, model, seed, options) }
 
   shown = points.find_last_where(point => point.chance is :estimated(_))
     else return Curve { points, example_level: none, examples: [] }
@@ -193,6 +209,7 @@ pub fn curve<State: Owned + Copy>(
   // The repeats kept paths only for the highest level, since any other's would cost time or memory
   // for every level. So if that has no probability, a few of them are played again.
   goal = Goal.level(ordered[shown])
+  prove any outcome in outcomes { outcome.ending_at(shown) is :reached(_) }
   if shown < highest {
     again = first_to_pass(outcomes, shown, options.examples)
     spec earlier = outcomes
@@ -210,6 +227,10 @@ pub fn curve<State: Owned + Copy>(
     }
   }
 
+  prove if options.examples > 0 {
+    any outcome in outcomes { outcome.repeat is :reached(_) }
+  }
+
   Curve {
     points,
     example_level: ordered[shown],
@@ -223,6 +244,15 @@ fn examples_from<State: Owned + Copy>(
   goal: Goal,
   wanted: Size,
 ) -> List<Example> {
+  claim result.size <= wanted
+  claim if wanted > 0 and outcomes.any(outcome => not outcome.paths.is_empty()) { result.size > 0 }
+  claim every example in result { model.leads_to(goal, example.numbers) }
+  claim every limit: Size {
+    if outcomes.all(outcome => outcome.has_examples(model, goal, wanted, limit)) {
+      every example in result { example.numbers.size <= limit }
+    }
+  }
+
   paths = examples.take_turns(outcomes.map(outcome => outcome.paths), wanted)
   paths.map(legs => examples.play_back(model, legs, goal))
 }
