@@ -79,10 +79,59 @@ for number in example.numbers {
 
 A path that you save replays on a later Stet too, if the step draws only with `next`, `below`, `float`, `float32_pair`, `sample` and `shuffle`, whose results Stet promises to keep, and the model uses no function such as `ln`, whose last digits may change.
 
+## Many levels, and sizing
+How large does the buffer have to be, to overflow only once in a billion? `odds.curve(model, seed, levels, options)` gives the odds of many levels from one search, and `size_for` picks the one that meets a target. A level is a score. A run *passes* it if any of its running states, including the start, scores at least that much, or if it reaches the event. The event passes every level, so this buffer has none:
+
+```stet
+fn until_empty(packets: Int) -> Status {
+  if packets == 0 { :missed } else { :running }
+}
+
+fn main() {
+  buffer = Model { start: 1, step: arrive_or_leave, score: fullness, status: until_empty }
+  curve = odds.curve(buffer, seed: 1, levels: List.filled_by(40, at => F64(at + 1)))
+
+  // 1: 1 with a standard error of 0, from 20 repeats
+  // 2: 0.3368 with a standard error of 0.0039, from 20 repeats
+  // …
+  Console.print("{curve}")
+
+  // 30: 9.218e-10 with a standard error of 3.2e-11, from 20 repeats
+  // That's the chance of getting to 30 packets, so the buffer needs room for 29.
+  Console.print("{curve.size_for(1e-9)}")
+}
+```
+
+- **The curve is of the highest score on a path, so the score has to be the thing that you're sizing.** If it's anything else, such as fullness plus a bonus for the time that's left, the levels aren't sizes of buffer.
+- **The margin is only as good as the standard error.** With a poor score or few repeats that can be far too low, as "The model" explains, and then so can the level that's chosen.
+- **A run doesn't stop at a level.** It stops only by the model's `status`, and still has to within `max_steps`.
+
+| In a curve | What it is |
+|-|-|
+| `points` | One for each level, lowest first, with equal levels given once. Levels may be infinite. |
+| `point.level` | Its level. |
+| `point.chance` | `:estimated(summary)`, or else `:died_out(repeats)` or `:too_small(repeats)`, where an estimate would fail with `NoEstimate` or `TooSmall`. **Neither shows that the level is impossible.** A repeat has `:reached` its estimate for a level as soon as all its runs pass it, whatever becomes of it later. |
+| `point.summary()` | The summary, or none if the point has no probability. |
+| `example_level` | The highest level that has a probability, or none if no level has. |
+| `examples` | Paths like an estimate's, but each ends at its first state that passes `example_level`. |
+| `size_for(target)` | The lowest point whose probability plus two standard errors is at most the target, which has to be above 0 and at most 1. It takes no new search. |
+
+| Failure | When |
+|-|-|
+| `NoLevels`, `LevelIsNan` | `curve` was given no levels, or one that's NaN. No run is played. |
+| `TooManySteps`, `ScoreIsNan` | As for an estimate. They fail the whole curve. |
+| `TargetNotMet { target }` | `size_for` found no point, and every level has a probability. Try higher levels or more repeats. |
+| `TargetUndecided { target, level }` | `size_for` found no point, and this is the lowest level without a probability. **That doesn't show that the level is safe.** |
+
+The repeats play the same rounds as an estimate's, and each stops once all its runs pass the highest level. So a thousand levels take little longer than the highest alone, with two things to know:
+- If the highest level has no probability, up to one repeat for each example is played again, as far as `example_level`. With as many examples or cores as repeats, that can double the time.
+- Each point lists how every repeat ended, which takes up to 24 bytes for each level and repeat. A thousand levels of 100,000 repeats take 2 GB, and a second or so more.
+
 ## What's proved
 For every model:
 - Of the scores that were recorded for the runs, all those tied for the worst are dropped together, and no others. The estimate is multiplied by the share that really survived.
 - The repeats are summed up as `NoEstimate` exactly when all of them died out, as `TooSmall` only if one was `:too_small`, and otherwise as a probability. If one was `:too_small`, that probability is at least 1e-290.
+- Sizing succeeds exactly when some point's probability plus two standard errors is at most the target, and gives such a point. Otherwise it fails with `TargetNotMet` exactly when every level has a probability. If the points are in order, it gives the lowest such point, and `TargetUndecided` gives the lowest level without a probability.
 
 For every model whose state is an Int, whatever its three functions are:
 - **Scores.** In every round, each run is ranked exactly once, by the highest score that the model gives a state on its whole path, or as having reached the event.
@@ -92,20 +141,25 @@ For every model whose state is an Int, whatever its three functions are:
 - **The answer.** The repeats in a summary, a `NoEstimate` or a `TooSmall` are the endings that were really played, in order. Each had as many runs as were asked for, and used `random.stream(seed, index)`. So no ending depends on the number of repeats or examples. The probability and the spread are worked out from those same repeats, by arithmetic that's only tested. If a repeat was `:too_small`, the probability is at least 1e-290.
 - **Failures.** `estimate` fails with `NoEstimate` only if every repeat died out, with `TooSmall` only if one was `:too_small`, and with `ScoreIsNan` only if the model scores some running state as NaN. It fails with `TooManySteps` only if some path of the model is longer than `max_steps`, and that's the limit that it reports.
 - **Examples.** Each one's numbers replay to the event, with no stop on the way. That's proved of the search's own records, and doesn't rely on the check below. An estimate has no more examples than were asked for, and at least one if any were.
+- **Levels.** A curve has one point for each distinct level, in rising order. It fails with `NoLevels` or `LevelIsNan` exactly when the list is empty or has a NaN, and with `ScoreIsNan` or `TooManySteps` only on the terms above.
+- **Points.** A point's repeats are the endings that playing an estimate's rounds gives, up to the first time that every run's whole path passes its level. So they're the same whichever other levels are asked for, and no repeat's estimate rises from one level to the next. The point has died out only if all of them did, is too small only if one was, and otherwise has the summary of those same repeats.
+- **A curve's examples.** `example_level` is the highest level with a probability, and without one there are no examples. Each replays within `max_steps`, and passes that level at its last state and no earlier, which doesn't rely on the check below. There are no more than were asked for, and at least one if any were.
 - **Replays.** A replay begins at the start, and takes one step for each number, with `random.new(number)`. It fails exactly when the run stops with numbers left over, and says after how many steps.
 
 **Where the proofs stop.** They're about calls that return, so they don't show that a call ends, or that it never panics. Other types of state use the same code, but are only tested. The proofs say nothing about chance. They take std and `random` as given, and assume that a parallel loop gives a plain loop's result. courses.stet defines the "whole path" that they talk about.
 
-**Checked on every call,** for any type of state, with a panic if it fails: each example's numbers replay to the event, each round starts with all its runs, a parent really gets beyond the worst score, and the probability is above 0 and at most 1.
+**Checked on every call,** for any type of state, with a panic if it fails: each example's numbers replay to the event or to their first state that passes the level, each round starts with all its runs, a parent really gets beyond the worst score, and the probability is above 0 and at most 1.
 
 **Only tested:**
-- That the estimate is right on average. It's compared with exact answers, down to two runs and with misleading scores.
+- That the estimate and each point are right on average. They're compared with exact answers, down to two runs and with misleading scores.
+- That a curve's probabilities never rise, since that takes the arithmetic of the mean too, and that a level which only the event passes gets the estimate's summary.
+- That a curve refuses its levels before it plays a run, that it searches no further than its highest level, and that a thousand levels take little longer than one (test/levels.stet).
 - That each survivor is equally likely to be a parent, that every run, branch and repeat has random numbers of its own, and that each of a seed's low 64 bits counts.
 - That a call fails with `TooManySteps` just when one of its own runs is too long, that the limit otherwise changes nothing, and that the earliest repeat's failure is the one that's given.
-- That a repeat does nothing between its rounds, and that a state which has stopped is never scored.
+- That a state which has stopped is never scored.
 - That no two examples have the same numbers, that they come from different repeats, and that there are as many as were asked for when there are enough.
 - That a call never holds a state for each step of a path, and that test/memory.stet's long examples of a large state stay under 100 MB.
 - That the paths kept during the search grow with the examples plus the repeats, and not with their product.
 - That a mean of 1e-290 or more is never refused as `TooSmall`, and that from there up, what `:too_small` repeats lose is less than rounding.
-- The arithmetic of the mean, the spread and the standard error, `summary.died_out()`, and the wording of summaries and failures.
+- The arithmetic of the mean, the spread and the standard error, `summary.died_out()`, and the wording of summaries, curves and failures.
 - That a separate program can add the package, be released and get the right answer (test/importer.sh).

@@ -352,7 +352,12 @@ test "sizing gives the lowest level that meets the target, with its margin" {
       == "no level's probability plus two standard errors is at most 9.5e-10: try higher levels "
         + "or more repeats"
 
-  expect curve(endless_buffer(), 1, one_to(40)).size_for(9.5e-10).level == 31.0
+  endless = curve(endless_buffer(), 1, one_to(40))
+  expect endless.size_for(9.5e-10).level == 31.0
+
+  // This is README.md's example.
+  expect "{endless.size_for(1e-9)}"
+    == "30: 9.218e-10 with a standard error of 3.2e-11, from 20 repeats"
 }
 
 test "a level without a probability is never chosen, or called safe" {
