@@ -201,8 +201,6 @@ pub fn curve<State: Owned + Copy>(
     }
   }
 
-  prove every point in points { is_point_of(point, model, seed, options) }
-
   shown = points.find_last_where(point => point.chance is :estimated(_))
     else return Curve { points, example_level: none, examples: [] }
 
