@@ -1,7 +1,10 @@
 # Notes
 
+## Open questions
+- With a precision, "an event that no repeat reaches gets the most". What if a trial repeat reached it, but none of the answer's did? Today the call fails with the number that was chosen, which may be below the most. Adding repeats only then would make the estimate too high on average, and rule 1 comes first. The number is chosen so that this is rare.
+
 ## Rules that must always hold
-1. The estimate, and each point of a curve, is right on average, however few runs I use and however poor my score is.
+1. The estimate, with or without a precision, and each point of a curve, is right on average, however few runs I use and however poor my score is.
 2. All runs tied for the worst score are dropped together, and no better run goes with them.
 3. The estimate uses the true number of runs dropped.
 4. Every example path replays exactly from its recorded random numbers. An estimate's reaches the event, and a curve's passes its level at its last state and no earlier. It costs memory for those numbers, and no search holds a state for every step of a path.
@@ -13,6 +16,9 @@
 10. A curve's probabilities never rise with the level.
 11. A level's point is the same whichever other levels I ask for, so long as the call succeeds. A level that only the event passes gets exactly the estimate's summary.
 12. Sizing gives me the lowest point whose probability plus two standard errors is at most my target. It never chooses a point without a probability, and I'm never told that such a level is safe or impossible.
+13. With a precision, the summary and the examples are exactly those of an ordinary estimate with the same seed and options, and as many repeats as the summary lists.
+14. That number is never below the options' `repeats` or above the most that I allow. It never depends on how those repeats end, since that would break rule 1.
+15. I'm told that the precision was met exactly when the standard error is at most the precision times the probability. Missing it isn't a failure.
 
 ## Other rules
 - A run's score is the highest on its whole path, and not that of its last state.
@@ -26,3 +32,5 @@
 - A level of -0 is given as 0, so that its point doesn't depend on whether 0 was asked for too.
 - A repeat whose estimate falls below 2.2e-308 in the round that would take all its runs past a level is too small for that level.
 - A curve's examples are those that asking for their level alone would give. It names that level even if no examples were asked for.
+- The most repeats is 10,000 by default even if the options' `repeats` is higher, so that's a caller's mistake too.
+- If the fewest and the most repeats are equal, no trial repeats are played.
