@@ -1,0 +1,62 @@
+// How many repeats a precision needs.
+//
+// The number comes from trials, which are repeats that the answer leaves out. Adding to the answer
+// until it looked precise would be quicker, but wrong on average: whether it stopped would depend
+// on whether its repeats had come out high or low.
+import ./splitting { Repeat }
+import ./summaries
+
+// The standard error that's wanted, as a share of the probability.
+pub type Precision = F64 where 0.0 < it <= 1.0
+
+// With only as many repeats as the trials suggest, half of all answers would miss the precision.
+const margin = 1.3
+
+// A loose precision could do with so few repeats that often none would reach the event.
+const chance_of_no_estimate = 0.001
+
+// Fewer trials say too little about the spread.
+const fewest_trials = 8
+
+// With few runs or a likely event, a handful of trials can all end alike by chance.
+const fewest_identical_trials = 32
+
+// Returns how many repeats the answer should have, going by how the trials ended.
+pub fn repeats_needed(trials: [Repeat], precision: Precision, fewest: Size, most: Size) -> Size {
+  require trials.size >= 2, fewest <= most
+
+  claim fewest <= result <= most
+  claim if not trials.any(trial => trial is :reached(_)) { result == most }
+
+  // A trial that was too small counts as 0. It's for the answer's own repeats to fail that way.
+  counted = trials.map(trial => if trial is :too_small { Repeat.died_out(none) } else { trial })
+  summary = summaries.summarize(counted) catch _ { return most }
+  for_precision = margin * (summary.spread / summary.probability / precision).powi(2)
+
+  lost = F64(summary.died_out()) / F64(trials.size)
+  for_an_estimate = if lost > 0.0 { chance_of_no_estimate.ln() / lost.ln() } else { 0.0 }
+  max(for_precision, for_an_estimate).ceil().to_int_clamped(fewest, most)
+}
+
+// Returns how many more trials to play, which is 0 once there are as many as the answer needs. Too
+// few would often miss the rare, high repeats that make most of the spread.
+pub fn more_trials(trials: [Repeat], precision: Precision, fewest: Size, most: Size) -> Size {
+  require 2 <= fewest <= most, trials.size <= most
+
+  claim trials.size + result <= most
+  claim trials.size + result >= fewest
+
+  done = trials.size
+  first = max(fewest, min(fewest_trials, most))
+  if done < first { return first - done }
+  if done < fewest_identical_trials and trials.all(trial => trial == trials[0]) {
+    return min(fewest_identical_trials, most) - done
+  }
+
+  needed = repeats_needed(trials, precision, fewest, most)
+  if needed <= done { return 0 }
+
+  // One unusual trial can ask for far too many, so they double at most. They also go a little past
+  // what's needed, so as not to creep up on it a few at a time.
+  min(min(done, needed - done + done / 4), most - done)
+}
