@@ -11,6 +11,7 @@ import ./courses { can_outlast, can_score_nan }
 import ./curves
 import ./examples
 import ./models { Goal }
+import ./precisions
 import ./rankings { Score }
 import ./runs { Leg, numbers_in }
 import ./splitting { Population, RunCount, ending_is_unique, is_at_least }
@@ -20,6 +21,7 @@ pub type Model<State: Owned + Copy> = models.Model<State>
 pub type Status = models.Status
 pub type Example = examples.Example
 pub type Probability = summaries.Probability
+pub type Precision = precisions.Precision
 pub type Repeat = splitting.Repeat
 pub type Summary = summaries.Summary
 pub type Curve = curves.Curve
@@ -48,6 +50,13 @@ pub data Options {
 }
 
 pub data Estimate { summary: Summary, examples: List<Example> }
+
+pub data PrecisionEstimate {
+  summary: Summary,
+  examples: List<Example>,
+  // Whether the standard error is at most the precision times the probability.
+  meets_precision: Bool,
+}
 
 // Estimates the probability that a run of the model stops at the event. The repeats share the
 // machine's cores, and the answer depends only on the arguments.
@@ -106,6 +115,52 @@ pub fn estimate<State: Owned + Copy>(
   outcomes = play_repeats(model, seed, options, :first(options.repeats), :event)
   summary = summaries.summarize(outcomes.map(outcome => outcome.repeat))
   Estimate { summary, examples: examples_from(outcomes, model, :event, options.examples) }
+}
+
+// Gives an estimate with about as many repeats as the precision needs, from `options.repeats` to
+// `max_repeats`. That number comes from separate trials, so the answer can still miss the
+// precision.
+pub fn estimate_to_precision<State: Owned + Copy>(
+  model: Model<State>,
+  seed: i128,
+  precision: Precision,
+  options: Options = Options {},
+  max_repeats: Size = 10_000,
+) -> PrecisionEstimate fails NoEstimate | TooSmall | ScoreIsNan | TooManySteps {
+  require max_repeats >= options.repeats
+
+  repeats = choose_repeats(model, seed, precision, options, max_repeats)
+  found = estimate(model, seed, Options { ..options, repeats })
+  meets_precision = found.summary.standard_error <= precision * found.summary.probability
+  PrecisionEstimate { summary: found.summary, examples: found.examples, meets_precision }
+}
+
+// The trials' streams of the seed start here. No list is longer, so no answer's repeats get to
+// them.
+const first_trial = 1 << 48
+
+// A trial's failure is passed on. If it were ignored, `max_steps` could change the answer.
+fn choose_repeats<State: Owned + Copy>(
+  model: Model<State>,
+  seed: i128,
+  precision: Precision,
+  options: Options,
+  most: Size,
+) -> Size {
+  fewest = options.repeats
+  if fewest == most { return most }
+
+  var trials = List<Repeat>()
+  loop {
+    more = precisions.more_trials(trials, precision, fewest, most)
+    if more == 0 {
+      return precisions.repeats_needed(trials, precision, fewest, most)
+    }
+
+    next = Selection.listed(List.filled_by(more, at => Size(first_trial + trials.size + at)))
+    outcomes = play_repeats(model, seed, Options { ..options, examples: 0 }, next, :event)
+    trials += outcomes.map(outcome => outcome.repeat)
+  }
 }
 
 // Estimates the probability that a run of the model passes each level, from one search. A run

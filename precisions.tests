@@ -1,3 +1,11 @@
+import sim
+import tasks
+import ./models { Model }
+import ./odds {
+  NoEstimate, Options, ScoreIsNan, TooManySteps, TooSmall, estimate, estimate_to_precision,
+}
+import ./samples { Chain, Small, buffer, chain_model, counter, ladder }
+
 // Trials of 1 and 3 units in turn, whose standard deviation is about half of their mean.
 fn uneven(count: Size, unit: F64 = 0.125) -> List<Repeat> {
   List.filled_by(count, at => Repeat.reached(if at % 2 == 0 { unit } else { 3.0 * unit }))
@@ -55,4 +63,116 @@ test "the trials double at most, until they're as many as the answer needs" {
 test "it takes 32 trials to show that there's no spread" {
   expect more_trials(List.filled(8, Repeat.reached(1.0)), 0.1, 2, 500) == 24
   expect more_trials(List.filled(32, Repeat.reached(1.0)), 0.1, 2, 500) == 0
+}
+
+test "a precision that the fewest repeats plainly meet gets no more" {
+  found = estimate_to_precision(buffer(), 1, 0.5)
+  expect "{found.summary}" == "9.218e-10 with a standard error of 3.2e-11, from 20 repeats"
+  expect found.meets_precision
+  expect found.examples.map(example => example.numbers.size) == [77, 69, 99]
+
+  more = estimate_to_precision(buffer(), 1, 0.5, Options { repeats: 50 })
+  expect "{more.summary}" == "9.3e-10 with a standard error of 2e-11, from 50 repeats"
+}
+
+test "a precision that's out of reach gets the most repeats, and is still answered" {
+  set_time_limit(120s)
+  (max_repeats, expected) = each(
+    (100, "9.225e-10 with a standard error of 1.5e-11, from 100 repeats"),
+    (20, "9.218e-10 with a standard error of 3.2e-11, from 20 repeats"),
+  )
+
+  found = estimate_to_precision(buffer(), 1, 0.0001, Options {}, max_repeats)
+  expect "{found.summary}" == expected and not found.meets_precision
+}
+
+test "a start that's at the event meets any precision with the fewest repeats" {
+  found = estimate_to_precision(Model { ..buffer(), start: 30 }, 1, each(0.0001, 5e-324))
+  expect "{found.summary}" == "1 with a standard error of 0, from 20 repeats"
+  expect found.meets_precision
+}
+
+test "an event that no repeat reaches gets the most repeats, which are 10,000 by default" {
+  expect estimate_to_precision(counter(), 1, 0.1, max_repeats: 100) fails NoEstimate { repeats }
+    and repeats == List.filled(100, Repeat.died_out(4.0))
+
+  expect estimate_to_precision(counter(), 1, 0.1, Options { runs: 2 }) fails NoEstimate(e)
+    and e.repeats.size == 10_000
+}
+
+test "an event that's too rare to express gets the most repeats" {
+  options = Options { runs: 40, repeats: 2 }
+  expect estimate_to_precision(ladder(0.5, 1_200), 1, 0.1, options, 3) fails TooSmall { repeats }
+    and repeats == List.filled(3, Repeat.too_small)
+}
+
+fn always_nan(_: Int) -> F64 { F64.nan() }
+
+test "a run that's too long, or a score of NaN, fails the call" {
+  expect estimate_to_precision(counter(), 1, 0.1, Options { max_steps: 4 }) fails TooManySteps {
+    limit: 4,
+  }
+
+  expect estimate_to_precision(Model { ..buffer(), score: always_nan }, 1, 0.1) fails ScoreIsNan {}
+}
+
+test "a standard error of exactly the precision meets it" {
+  // If one of two repeats dies out, the standard error equals the probability.
+  options = Options { runs: 2, repeats: 2 }
+  var ties = 0
+  for seed in 0..20 {
+    found = estimate_to_precision(ladder(0.3, 1), seed, 1.0, options, 2) catch NoEstimate(_) {
+      continue
+    }
+
+    if found.summary.standard_error != found.summary.probability { continue }
+
+    ties += 1
+    expect found.meets_precision
+    expect not estimate_to_precision(ladder(0.3, 1), seed, 1.0 - 1e-16, options, 2).meets_precision
+  }
+
+  expect ties > 0
+}
+
+test "a precision outside its range, or a most below the fewest, is a caller's mistake" {
+  sim.allow_panics(1)
+  (precision, most) = each((0.0, 20), (-0.1, 20), (1.0000001, 20), (F64.nan(), 20), (0.1, 19))
+  expect tasks.isolated(() => {
+    _ = estimate_to_precision(counter(), 1, precision, max_repeats: most) catch _ { return }
+  }) fails _
+}
+
+type Percent = Int where 1 <= it <= 100
+type Few = Int where 2 <= it <= 12
+type Extra = Int where 0 <= it <= 100
+
+test "the answer is an ordinary estimate, with from the fewest to the most repeats" (
+  chain: Chain,
+  seed: u64,
+  percent: Percent,
+  runs: Few,
+  fewest: Few,
+  extra: Extra,
+  examples: Small,
+) {
+  model = chain_model(chain)
+  precision = F64(percent) / 100.0
+  options = Options { runs, repeats: fewest, examples }
+  most = fewest + extra
+  found = estimate_to_precision(model, seed, precision, options, most) catch NoEstimate(lost) {
+    expect fewest <= lost.repeats.size <= most
+    expect estimate(model, seed, Options {
+      ..options,
+      repeats: lost.repeats.size,
+    }) fails NoEstimate(e) and e == lost
+
+    return
+  }
+
+  summary = found.summary
+  plain = estimate(model, seed, Options { ..options, repeats: summary.repeats.size })
+  expect summary == plain.summary and found.examples == plain.examples
+  expect fewest <= summary.repeats.size <= most
+  expect found.meets_precision == (summary.standard_error <= precision * summary.probability)
 }
