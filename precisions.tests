@@ -1,10 +1,11 @@
+import math
 import sim
 import tasks
 import ./models { Model }
 import ./odds {
   NoEstimate, Options, ScoreIsNan, TooManySteps, TooSmall, estimate, estimate_to_precision,
 }
-import ./samples { Chain, Small, buffer, chain_model, counter, ladder }
+import ./samples { Chain, Small, buffer, chain_model, counter, ladder, no_limit }
 
 // Trials of 1 and 3 units in turn, whose standard deviation is about half of their mean.
 fn uneven(count: Size, unit: F64 = 0.125) -> List<Repeat> {
@@ -175,4 +176,79 @@ test "the answer is an ordinary estimate, with from the fewest to the most repea
   expect summary == plain.summary and found.examples == plain.examples
   expect fewest <= summary.repeats.size <= most
   expect found.meets_precision == (summary.standard_error <= precision * summary.probability)
+}
+
+// Returns how the answer's repeats ended, whether or not any reached the event.
+fn endings(
+  model: Model<Int>,
+  seed: i128,
+  precision: Precision,
+  options: Options,
+  most: Size,
+) -> List<Repeat> {
+  found = estimate_to_precision(model, seed, precision, options, most) catch NoEstimate(e) {
+    return e.repeats
+  }
+
+  found.summary.repeats
+}
+
+fn emptiness(packets: Int) -> F64 { -F64(packets) }
+
+test "the answer is right on average, with two runs or a misleading score" {
+  set_time_limit(120s)
+  model = each(buffer(top: 3), Model { ..buffer(top: 3), score: emptiness })
+  answers = List.filled_by(2_000, seed => {
+    repeats = endings(model, seed, 0.4, Options { runs: 2, repeats: 2 }, 60)
+    math.sum_of(repeats, repeat => if repeat is :reached(odds) { odds } else { 0.0 })
+      / F64(repeats.size)
+  })
+
+  mean = math.exact_sum(answers) / 2_000.0
+  error = math.sum_of(answers, answer => (answer - mean).powi(2)).sqrt() / 2_000.0
+  expect (mean - 1.0 / 7.0).abs() <= 4.0 * error and error <= 0.012 / 7.0
+}
+
+test "most seeds meet the precision, with about as many repeats as it needs" {
+  // A repeat's spread is half of its mean, so 5% takes 100 repeats.
+  var met = 0
+  for seed in 0..100 {
+    found = estimate_to_precision(ladder(0.5, 1), seed, 0.05, Options { runs: 4, repeats: 2 })
+    expect 50 <= found.summary.repeats.size <= 200
+    if found.meets_precision { met += 1 }
+  }
+
+  expect met >= 90
+}
+
+test "when most repeats die out, a loose precision seldom leaves me without an estimate" {
+  var without = 0
+  for seed in 0..300 {
+    repeats = endings(ladder(0.02, 1), seed, 1.0, Options { runs: 2, repeats: 2 }, 10_000)
+    if repeats.all(repeat => repeat is :died_out(_)) { without += 1 }
+  }
+
+  expect without <= 6
+}
+
+test "a limit on steps fails the call or changes nothing, even if only a trial outlasts it" {
+  options = Options { runs: 3, repeats: 2, max_steps: no_limit }
+  var only_trials = 0, answered = 0
+  for seed in 0..60 {
+    unlimited = endings(buffer(top: 4), seed, 0.5, options, 100)
+    limited = Options { ..options, max_steps: 13 }
+    found = endings(buffer(top: 4), seed, 0.5, limited, 100) catch TooManySteps(e) {
+      expect e.limit == 13
+      if estimate(buffer(top: 4), seed, Options { ..limited, repeats: unlimited.size }) succeeds {
+        only_trials += 1
+      }
+
+      continue
+    }
+
+    expect found == unlimited
+    answered += 1
+  }
+
+  expect only_trials > 0 and answered > 0
 }
