@@ -129,6 +129,42 @@ pub fn estimate_to_precision<State: Owned + Copy>(
 ) -> PrecisionEstimate fails NoEstimate | TooSmall | ScoreIsNan | TooManySteps {
   require max_repeats >= options.repeats
 
+  claim if succeeds {
+    options.repeats <= result.summary.repeats.size <= max_repeats
+  }
+
+  claim if succeeds {
+    estimate(model, seed, Options { ..options, repeats: result.summary.repeats.size }) returns plain
+      and identical(result.summary, plain.summary)
+      and identical(result.examples, plain.examples)
+  }
+
+  claim if succeeds {
+    result.meets_precision
+      == (result.summary.standard_error <= precision * result.summary.probability)
+  }
+
+  // No repeat is left out or swapped to make the answer look more precise than it is.
+  claim if succeeds {
+    were_played(result.summary.repeats, model, seed, options, :event)
+  }
+
+  // It fails only for an estimate's reasons, and so never because the precision was missed.
+  claim if fails NoEstimate { repeats } {
+    options.repeats <= repeats.size <= max_repeats
+      and were_played(repeats, model, seed, options, :event)
+      and every repeat in repeats { repeat is :died_out(_) }
+  }
+
+  claim if fails TooSmall { repeats } {
+    options.repeats <= repeats.size <= max_repeats
+      and were_played(repeats, model, seed, options, :event)
+      and repeats.has(:too_small)
+  }
+
+  claim if fails ScoreIsNan {} { can_score_nan(model) }
+  claim if fails TooManySteps { limit } { limit == options.max_steps and can_outlast(model, limit) }
+
   repeats = choose_repeats(model, seed, precision, options, max_repeats)
   found = estimate(model, seed, Options { ..options, repeats })
   meets_precision = found.summary.standard_error <= precision * found.summary.probability
@@ -147,6 +183,15 @@ fn choose_repeats<State: Owned + Copy>(
   options: Options,
   most: Size,
 ) -> Size {
+  claim if succeeds and options.repeats <= most { options.repeats <= result <= most }
+  claim if fails ScoreIsNan {} { can_score_nan(model) }
+  claim if fails TooManySteps { limit } { limit == options.max_steps and can_outlast(model, limit) }
+
+  // It never looks at a repeat that an answer could list.
+  claim before play_repeats(_, _, _, selection, _, _) {
+    every at in 0..selection.size() { selection.index(at) >= Size.max_items() }
+  }
+
   fewest = options.repeats
   if fewest == most { return most }
 

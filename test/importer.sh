@@ -46,6 +46,9 @@ fn main() -> u8 {
   point = odds.curve(model, 1, [8.0, 9.0, 10.0]).size_for(2.5e-4)
   if point.level != 10.0 or point.summary() != summary { return 1 }
 
+  precise = odds.estimate_to_precision(model, 1, precision: 0.9)
+  if precise.summary != summary or not precise.meets_precision { return 1 }
+
   // The chance of at least 10 successes in 15 tries.
   exact = 1.13225662464e-4
   error = summary.standard_error

@@ -36,6 +36,11 @@ fn main() {
     fail Wrong { what: "the curve's examples aren't three long ones" }
   }
 
+  precise = odds.estimate_to_precision(queue, 1, 0.01, Options { runs: 100, repeats: 2 }, 4)
+  if precise.examples != found.examples {
+    fail Wrong { what: "asking for a precision gave other examples" }
+  }
+
   :ok(_, _, peak) = Process.resource_usage() else fail Wrong { what: "the peak memory is unknown" }
   Console.print("peak memory: {peak / 1_000_000} MB")
   if peak >= 100_000_000 { fail Wrong { what: "the peak memory isn't under 100 MB" } }
