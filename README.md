@@ -79,6 +79,34 @@ for number in example.numbers {
 
 A path that you save replays on a later Stet too, if the step draws only with `next`, `below`, `float`, `float32_pair`, `sample` and `shuffle`, whose results Stet promises to keep, and the model uses no function such as `ln`, whose last digits may change.
 
+## Asking for a precision
+`odds.estimate_to_precision(model, seed, precision, options, max_repeats)` chooses the number of repeats for you. A precision of 0.01 asks for a standard error of 1% of the probability:
+
+```stet
+fn main() {
+  buffer = Model { start: 1, step: arrive_or_leave, score: fullness, status }
+  found = odds.estimate_to_precision(buffer, seed: 1, precision: 0.01)
+
+  // 9.286e-10 with a standard error of 7.7e-12, from 419 repeats
+  Console.print("{found.summary}")
+  if not found.meets_precision { Console.print("That isn't good to 1%.") }
+}
+```
+
+The precision has to be above 0 and at most 1. The options' `repeats` is the fewest that the answer may have. `max_repeats` is the most, which is 10,000 by default and can't be below the fewest.
+
+| In the result | What it is |
+|-|-|
+| `summary`, `examples` | Exactly what `estimate` gives for the same seed and options, with as many repeats as `summary.repeats` lists. |
+| `meets_precision` | Whether the standard error is at most the precision times the probability. Missing it isn't a failure. |
+
+The number comes from *trials*, which are separate repeats that the answer leaves out. Adding repeats until the answer looked precise would make it wrong on average. The answer gets 30% more repeats than the trials suggest, and enough that one is very likely to reach the event. If no trial reaches it, the answer gets the most.
+
+- **The precision can be missed with repeats to spare,** since the trials only estimate the spread. In our runs, that was 1 call in 50 with a good score and a few hundred repeats, and up to 1 in 3 with a few dozen repeats, very few runs or a poor score. Ask for a tighter precision if that matters. Don't try seeds until one meets it, since the answers that you kept wouldn't be right on average.
+- **Meeting it is only as good as the standard error,** which can be far too low with a poor score, as "The model" explains. Raising `repeats` makes the trials look harder too.
+- **It takes about three times as long as a lucky guess.** There are at least as many trials as the answer has repeats. There are also at least 8, or 32 if they all end alike, but never more than `max_repeats`. If the fewest and the most are equal, there are none.
+- **It fails in the same four ways as `estimate`.** `NoEstimate` and `TooSmall` go by the answer's repeats alone, and hold those. They can be fewer than the most if a trial reached the event. `TooManySteps` and `ScoreIsNan` can also come from a trial, and the trials are played first.
+
 ## Many levels, and sizing
 How large does the buffer have to be, to overflow only once in a billion? `odds.curve(model, seed, levels, options)` gives the odds of many levels from one search, and `size_for` picks the one that meets a target. A level is a score. A run *passes* it if any of its running states, including the start, scores at least that much, or if it reaches the event. The event passes every level, so this buffer has none:
 
@@ -131,6 +159,7 @@ The repeats play the same rounds as an estimate's, and each stops once all its r
 For every model:
 - Of the scores that were recorded for the runs, all those tied for the worst are dropped together, and no others. The estimate is multiplied by the share that really survived.
 - The repeats are summed up as `NoEstimate` exactly when all of them died out, as `TooSmall` only if one was `:too_small`, and otherwise as a probability. If one was `:too_small`, that probability is at least 1e-290.
+- The number of repeats that's worked out from trials is from the fewest to the most, and is the most if no trial reached the event.
 - Sizing succeeds exactly when some point's probability plus two standard errors is at most the target, and gives such a point. Otherwise it fails with `TargetNotMet` exactly when every level has a probability. If the points are in order, it gives the lowest such point, and `TargetUndecided` gives the lowest level without a probability.
 
 For every model whose state is an Int, whatever its three functions are:
@@ -141,6 +170,7 @@ For every model whose state is an Int, whatever its three functions are:
 - **The answer.** The repeats in a summary, a `NoEstimate` or a `TooSmall` are the endings that were really played, in order. Each had as many runs as were asked for, and used `random.stream(seed, index)`. So no ending depends on the number of repeats or examples. The probability and the spread are worked out from those same repeats, by arithmetic that's only tested. If a repeat was `:too_small`, the probability is at least 1e-290.
 - **Failures.** `estimate` fails with `NoEstimate` only if every repeat died out, with `TooSmall` only if one was `:too_small`, and with `ScoreIsNan` only if the model scores some running state as NaN. It fails with `TooManySteps` only if some path of the model is longer than `max_steps`, and that's the limit that it reports.
 - **Examples.** Each one's numbers replay to the event, with no stop on the way. That's proved of the search's own records, and doesn't rely on the check below. An estimate has no more examples than were asked for, and at least one if any were.
+- **A precision.** `estimate_to_precision` gives exactly the summary and examples of an estimate with as many repeats as it lists, which is from the fewest to the most. `meets_precision` is true exactly when the standard error is at most the precision times the probability. It fails only on the terms above. The number is chosen without playing any repeat that an answer could list.
 - **Levels.** A curve has one point for each distinct level, in rising order. It fails with `NoLevels` or `LevelIsNan` exactly when the list is empty or has a NaN, and with `ScoreIsNan` or `TooManySteps` only on the terms above.
 - **Points.** A point's repeats are the endings that playing an estimate's rounds gives, up to the first time that every run's whole path passes its level. So they're the same whichever other levels are asked for, and no repeat's estimate rises from one level to the next. The point has died out only if all of them did, is too small only if one was, and otherwise has the summary of those same repeats.
 - **A curve's examples.** `example_level` is the highest level with a probability, and without one there are no examples. Each replays within `max_steps`, and passes that level at its last state and no earlier, which doesn't rely on the check below. There are no more than were asked for, and at least one if any were.
@@ -151,7 +181,8 @@ For every model whose state is an Int, whatever its three functions are:
 **Checked on every call,** for any type of state, with a panic if it fails: each example's numbers replay to the event or to their first state that passes the level, each round starts with all its runs, a parent really gets beyond the worst score, and the probability is above 0 and at most 1.
 
 **Only tested:**
-- That the estimate and each point are right on average. They're compared with exact answers, down to two runs and with misleading scores.
+- That the estimate, with or without a precision, and each point are right on average. They're compared with exact answers, down to two runs and with misleading scores.
+- That a precision gets about as many repeats as it needs, the fewest if that's plainly enough, and the most if the event is never reached. Also that it's usually met, and how many trials are played.
 - That a curve's probabilities never rise, since that takes the arithmetic of the mean too, and that a level which only the event passes gets the estimate's summary.
 - That a curve refuses its levels before it plays a run, that it searches no further than its highest level, and that a thousand levels take little longer than one (test/levels.stet).
 - That each survivor is equally likely to be a parent, that every run, branch and repeat has random numbers of its own, and that each of a seed's low 64 bits counts.
