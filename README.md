@@ -156,10 +156,11 @@ The repeats play the same rounds as an estimate's, and each stops once all its r
 - Each point lists how every repeat ended, which takes up to 24 bytes for each level and repeat. A thousand levels of 100,000 repeats take 2 GB, and a second or so more.
 
 ## What's proved
+A repeat is played in *rounds*, each of which drops the worst runs and replaces them. A run's *whole path* goes from the starting state to where it stops, and includes the steps that it shares with its ancestors (courses.stet defines it).
+
 For every model:
 - Of the scores that were recorded for the runs, all those tied for the worst are dropped together, and no others. The estimate is multiplied by the share that really survived.
-- The repeats are summed up as `NoEstimate` exactly when all of them died out, as `TooSmall` only if one was `:too_small`, and otherwise as a probability. If one was `:too_small`, that probability is at least 1e-290.
-- The number of repeats that's worked out from trials is from the fewest to the most, and is the most if no trial reached the event.
+- The repeats give `NoEstimate` exactly when all of them died out, `TooSmall` only if one was `:too_small`, and otherwise a probability. If one was `:too_small`, that probability is at least 1e-290.
 - Sizing succeeds exactly when some point's probability plus two standard errors is at most the target, and gives such a point. Otherwise it fails with `TargetNotMet` exactly when every level has a probability. If the points are in order, it gives the lowest such point, and `TargetUndecided` gives the lowest level without a probability.
 
 For every model whose state is an Int, whatever its three functions are:
@@ -167,22 +168,23 @@ For every model whose state is an Int, whatever its three functions are:
 - **Ties.** A round that doesn't end the repeat replaces every run that's tied for the worst, and leaves the others' paths alone. Each replacement follows a better run up to that run's first state beyond the worst score.
 - **Steps.** In every round, each run's whole path really stops within `max_steps`, so none is cut off and counted as a miss, and no example is longer. Playing a run fails with `TooManySteps` only if that run is still going after its last allowed step.
 - **Endings.** A repeat gives an estimate exactly when every run has reached the event, and that estimate is from 2.2e-308 to 1. It dies out exactly when all its runs are tied short of the event, and reports that score. It's `:too_small` only when the share that really survived a round takes it below 2.2e-308.
-- **The answer.** The repeats in a summary, a `NoEstimate` or a `TooSmall` are the endings that were really played, in order. Each had as many runs as were asked for, and used `random.stream(seed, index)`. So no ending depends on the number of repeats or examples. The probability and the spread are worked out from those same repeats, by arithmetic that's only tested. If a repeat was `:too_small`, the probability is at least 1e-290.
+- **The answer.** A summary, a `NoEstimate` or a `TooSmall` lists how each repeat really ended, in order. Each had as many runs as were asked for, and used `random.stream(seed, index)`. So asking for more repeats or examples doesn't change how one ends. The probability and the spread are worked out from those same repeats. If a repeat was `:too_small`, the probability is at least 1e-290.
 - **Failures.** `estimate` fails with `NoEstimate` only if every repeat died out, with `TooSmall` only if one was `:too_small`, and with `ScoreIsNan` only if the model scores some running state as NaN. It fails with `TooManySteps` only if some path of the model is longer than `max_steps`, and that's the limit that it reports.
-- **Examples.** Each one's numbers replay to the event, with no stop on the way. That's proved of the search's own records, and doesn't rely on the check below. An estimate has no more examples than were asked for, and at least one if any were.
-- **A precision.** `estimate_to_precision` gives exactly the summary and examples of an estimate with as many repeats as it lists, which is from the fewest to the most. `meets_precision` is true exactly when the standard error is at most the precision times the probability. It fails only on the terms above. The number is chosen without playing any repeat that an answer could list.
-- **Levels.** A curve has one point for each distinct level, in rising order. It fails with `NoLevels` or `LevelIsNan` exactly when the list is empty or has a NaN, and with `ScoreIsNan` or `TooManySteps` only on the terms above.
-- **Points.** A point's repeats are the endings that playing an estimate's rounds gives, up to the first time that every run's whole path passes its level. So they're the same whichever other levels are asked for, and no repeat's estimate rises from one level to the next. The point has died out only if all of them did, is too small only if one was, and otherwise has the summary of those same repeats.
-- **A curve's examples.** `example_level` is the highest level with a probability, and without one there are no examples. Each replays within `max_steps`, and passes that level at its last state and no earlier, which doesn't rely on the check below. There are no more than were asked for, and at least one if any were.
+- **Examples.** Each one's numbers replay to the event, with no stop on the way. An estimate has no more examples than were asked for, and at least one if any were.
+- **A precision.** `estimate_to_precision` gives exactly the summary and examples of an estimate with as many repeats as it lists. That number is at least the options' `repeats` and at most `max_repeats`, but how it's chosen is only tested. `meets_precision` is true exactly when the standard error is at most the precision times the probability. The call fails only as "Failures" says. No trial is one of the answer's repeats.
+- **Levels.** A curve has one point for each distinct level, in rising order. It fails with `NoLevels` or `LevelIsNan` exactly when the list is empty or has a NaN, and with `ScoreIsNan` or `TooManySteps` only as "Failures" says.
+- **Points.** A point lists how an estimate's repeats would end if each stopped as soon as all its runs had passed that level. So the list is the same whichever other levels are asked for, and no repeat's estimate rises from one level to the next. A point is `:died_out` only if all its repeats are, is `:too_small` only if one is, and otherwise has their summary.
+- **A curve's examples.** `example_level` is the highest level with a probability, and without one there are no examples. Each replays within `max_steps`, and passes that level at its last state and no earlier. There are no more than were asked for, and at least one if any were.
 - **Replays.** A replay begins at the start, and takes one step for each number, with `random.new(number)`. It fails exactly when the run stops with numbers left over, and says after how many steps.
 
-**Where the proofs stop.** They're about calls that return, so they don't show that a call ends, or that it never panics. Other types of state use the same code, but are only tested. The proofs say nothing about chance. They take std and `random` as given, and assume that a parallel loop gives a plain loop's result. courses.stet defines the "whole path" that they talk about.
+**Where the proofs stop.** They're about calls that return, so they don't show that a call ends, or that it never panics. Other types of state use the same code, but are only tested. The proofs say nothing about chance, or about the arithmetic of the mean and the standard error. So sizing and `meets_precision` are proved to go by the numbers in the summary, which aren't proved to be near the true odds. The proofs take std and `random` as given, and assume that a parallel loop gives a plain loop's result.
 
-**Checked on every call,** for any type of state, with a panic if it fails: each example's numbers replay to the event or to their first state that passes the level, each round starts with all its runs, a parent really gets beyond the worst score, and the probability is above 0 and at most 1.
+**Checked on every call,** for any type of state, with a panic if it fails: each example's numbers replay to the event or to their first state that passes the level, each round starts with all its runs, a parent really gets beyond the worst score, and the probability is above 0 and at most 1. The proofs about examples don't rely on the first of these checks.
 
 **Only tested:**
 - That the estimate, with or without a precision, and each point are right on average. They're compared with exact answers, down to two runs and with misleading scores.
-- That a precision gets about as many repeats as it needs, the fewest if that's plainly enough, and the most if the event is never reached. Also that it's usually met, and how many trials are played.
+- That a precision's number of repeats goes by the trials alone, and not by how the answer comes out. It's about as many as are needed, the fewest if that's plainly enough, and the most if no trial reaches the event.
+- That a precision is usually met, and how many trials are played.
 - That a curve's probabilities never rise, since that takes the arithmetic of the mean too, and that a level which only the event passes gets the estimate's summary.
 - That a curve refuses its levels before it plays a run, that it searches no further than its highest level, and that a thousand levels take little longer than one (test/levels.stet).
 - That each survivor is equally likely to be a parent, that every run, branch and repeat has random numbers of its own, and that each of a seed's low 64 bits counts.
