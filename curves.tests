@@ -1,5 +1,5 @@
 import random
-import ./models { Model }
+import ./models { Model, Status }
 import ./odds { Options, ScoreIsNan, TooManySteps, curve, estimate }
 import ./runs { numbers_of }
 import ./splitting { Population }
@@ -390,4 +390,30 @@ test "a margin that's exactly the target meets it, even if higher levels' margin
   expect found.size_for(0.5).level == 2.0
   expect found.size_for(F64.from_bits(0.5.bits() - 1)).level == 4.0
   expect found.size_for(0.3) fails TargetUndecided(e) and e.level == 5.0
+}
+
+// An insurer's year, in which one rare, large claim is the likeliest way to a high loss.
+data Year { loss: F64 = 0.0, months: Int = 0 }
+
+fn pay_claims(edit year: Year, edit rng: random.Rng) {
+  year.loss += (1.0 - rng.float()).pow(-1.0 / 3.0) - 2.0
+  year.months += 1
+}
+
+fn loss_of(year: Year) -> F64 { year.loss }
+
+fn year_status(year: Year) -> Status {
+  if year.months > 12 { :missed } else { :running }
+}
+
+test "an insurer isn't given a reserve whose odds are too uncertain" {
+  insurer = Model { start: Year {}, step: pay_claims, score: loss_of, status: year_status }
+  found = curve(insurer, 1, one_to(3_000))
+  expect "{found.points[7]}".starts_with("8: 0.008369 with a standard error of 0.00065,")
+  expect "{found.points[25]}".starts_with("26: 0.0004699 with a standard error of 0.00016,")
+  expect "{found.points[121]}".starts_with("122: 2.789e-10 with a standard error of 2.4e-10,")
+
+  expect found.size_for(0.01).level == 8.0
+  expect found.size_for(1e-9) fails _
+  expect found.size_for(0.001) fails _
 }
