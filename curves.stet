@@ -108,6 +108,9 @@ pub fn Curve.size_for(self, target: Probability) -> Point fails TargetNotMet | T
       and if summary.standard_error >= 0.0 { summary.probability <= target }
   }
 
+  // Nor one whose odds are barely known, however far below the target they seem to be.
+  claim if succeeds { not result.is_too_uncertain() }
+
   claim (fails TargetNotMet { .. }) == (not any_meets and all_known)
   claim if fails TargetUndecided { level, .. } and @is_in_order() {
     (any point in @points {
@@ -137,6 +140,10 @@ spec fn Point.is_within(self, target: Probability) -> Bool {
     :estimated(summary) => summary.probability + 2.0 * summary.standard_error <= target
     :died_out(_) | :too_small(_) => false
   }
+}
+
+spec fn Point.is_too_uncertain(self) -> Bool {
+  @chance is :estimated(summary) and 4.0 * summary.standard_error > summary.probability
 }
 
 internal spec fn Curve.is_in_order(self) -> Bool {

@@ -417,3 +417,16 @@ test "an insurer isn't given a reserve whose odds are too uncertain" {
   expect found.size_for(1e-9) fails _
   expect found.size_for(0.001) fails _
 }
+
+type Halvings = Int where 0 <= it <= 1_000
+
+test "a level is never chosen if one repeat outweighs all the others" (
+  others: [u8; 19],
+  halvings: Halvings,
+  target_halvings: Halvings,
+) {
+  unit = 0.5.powi(halvings) / 8_192.0
+  repeats = others.map(n => if n == 0 { Repeat.died_out(0.0) } else { :reached(F64(n) * unit) })
+  outlier = Repeat.reached(F64(others.sum(n => Int(n)) + 1) * unit)
+  expect curve_of([repeats + [outlier]]).size_for(0.5.powi(target_halvings)) fails _
+}
