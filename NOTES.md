@@ -15,7 +15,7 @@
 9. A repeat that dies out is reported, and counts as 0 in the mean and the spread. Leaving it out would make the estimate too high.
 10. A curve's probabilities never rise with the level.
 11. A level's point is the same whichever other levels I ask for, so long as the call succeeds. A level that only the event passes gets exactly the estimate's summary.
-12. Sizing gives me the lowest point whose probability plus two standard errors is at most my target. It never chooses a point without a probability, and I'm never told that such a level is safe or impossible.
+12. Sizing gives me the lowest point whose probability plus two standard errors is at most my target. If that point's standard error is more than a quarter of its probability, it fails instead, and never moves on to a higher point. It never chooses a point without a probability, and I'm never told that such a level is safe or impossible.
 13. With a precision, the summary and the examples are exactly those of an ordinary estimate with the same seed and options, and as many repeats as the summary lists.
 14. That number is never below the options' `repeats` or above the most that I allow. It never depends on how those repeats end, since that would break rule 1.
 15. I'm told that the precision was met exactly when the standard error is at most the precision times the probability. Missing it isn't a failure.

@@ -132,6 +132,7 @@ fn main() {
 
 - **The curve is of the highest score on a path, so the score has to be the thing that you're sizing.** If it's anything else, such as fullness plus a bonus for the time that's left, the levels aren't sizes of buffer.
 - **The margin is only as good as the standard error.** With a poor score or few repeats that can be far too low, as "The model" explains, and then so can the level that's chosen.
+- **Sizing refuses a point whose odds are too uncertain, but no rule catches every wrong point.** Where one rare, large step is the likeliest way to a level, such as one huge claim on an insurer, that level's odds can come out far too low, even with a small standard error.
 - **A run doesn't stop at a level.** It stops only by the model's `status`, and still has to within `max_steps`.
 
 | In a curve | What it is |
@@ -142,7 +143,7 @@ fn main() {
 | `point.summary()` | The summary, or none if the point has no probability. |
 | `example_level` | The highest level that has a probability, or none if no level has. |
 | `examples` | Paths like an estimate's, but each ends at its first state that passes `example_level`. |
-| `size_for(target)` | The lowest point whose probability plus two standard errors is at most the target, which has to be above 0 and at most 1. It takes no new search. |
+| `size_for(target)` | The lowest point whose probability plus two standard errors is at most the target, which has to be above 0 and at most 1. It fails if that point is too uncertain. It takes no new search. |
 
 | Failure | When |
 |-|-|
@@ -150,6 +151,7 @@ fn main() {
 | `TooManySteps`, `ScoreIsNan` | As for an estimate. They fail the whole curve. |
 | `TargetNotMet { target }` | `size_for` found no point, and every level has a probability. Try higher levels or more repeats. |
 | `TargetUndecided { target, level }` | `size_for` found no point, and this is the lowest level without a probability. **That doesn't show that the level is safe.** |
+| `TooUncertain { target, level }` | `size_for` found the point at this level, but its standard error is more than a quarter of its probability. It doesn't move on to a higher point. **That doesn't show that the level is safe.** Try more runs or repeats. |
 
 The repeats play the same rounds as an estimate's, and each stops once all its runs pass the highest level. So a thousand levels take little longer than the highest alone, with two things to know:
 - If the highest level has no probability, up to one repeat for each example is played again, as far as `example_level`. With as many examples or cores as repeats, that can double the time.
@@ -161,7 +163,8 @@ A repeat is played in *rounds*, each of which drops the worst runs and replaces 
 For every model:
 - Of the scores that were recorded for the runs, all those tied for the worst are dropped together, and no others. The estimate is multiplied by the share that really survived.
 - The repeats give `NoEstimate` exactly when all of them died out, `TooSmall` only if one was `:too_small`, and otherwise a probability. If one was `:too_small`, that probability is at least 1e-290.
-- Sizing succeeds exactly when some point's probability plus two standard errors is at most the target, and gives such a point. Otherwise it fails with `TargetNotMet` exactly when every level has a probability. If the points are in order, it gives the lowest such point, and `TargetUndecided` gives the lowest level without a probability.
+- Sizing gives only a point whose probability plus two standard errors is at most the target, and never one whose standard error is more than a quarter of its probability. If some point meets the target, sizing succeeds or fails with `TooUncertain`. If none does, it fails with `TargetNotMet` when every level has a probability, and otherwise with `TargetUndecided`.
+- If the points are in order, sizing goes by the lowest that meets the target. It fails with `TooUncertain`, which holds the target and that level, exactly when that point's standard error is more than a quarter of its probability, and otherwise gives that point. `TargetUndecided` gives the lowest level without a probability.
 
 For every model whose state is an Int, whatever its three functions are:
 - **Scores.** In every round, each run is ranked exactly once, by the highest score that the model gives a state on its whole path, or as having reached the event.

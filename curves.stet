@@ -35,6 +35,10 @@ pub data TargetNotMet { target: Probability }
 // doesn't show that it's safe.
 pub data TargetUndecided { target: Probability, level: F64 }
 
+// This is the lowest level that seems to meet the target, but its standard error is more than a
+// quarter of its probability. That doesn't show that it's safe.
+pub data TooUncertain { target: Probability, level: F64 }
+
 // Returns the levels lowest first, with equal ones given once.
 pub fn in_order(levels: [F64]) -> List<Score> fails NoLevels | LevelIsNan {
   claim (fails NoLevels {}) == levels.is_empty()
@@ -86,12 +90,14 @@ pub fn Point.summary(self) -> read Summary? {
   if @chance is :estimated(summary) { summary } else { none }
 }
 
-// Returns the lowest point whose probability plus two standard errors is at most the target.
-pub fn Curve.size_for(self, target: Probability) -> Point fails TargetNotMet | TargetUndecided {
+// Returns the lowest point whose probability plus two standard errors is at most the target,
+// unless its standard error is more than a quarter of its probability.
+pub fn Curve.size_for(self, target: Probability) -> Point
+    fails TargetNotMet | TargetUndecided | TooUncertain {
   spec any_meets = any point in @points { point.is_within(target) }
   spec all_known = every point in @points { point.chance is :estimated(_) }
 
-  claim succeeds == any_meets
+  claim (succeeds or fails TooUncertain { .. }) == any_meets
   claim if succeeds {
     result.is_within(target) and any point in @points { identical(point, result) }
   }
@@ -111,6 +117,21 @@ pub fn Curve.size_for(self, target: Probability) -> Point fails TargetNotMet | T
   // Nor one whose odds are barely known, however far below the target they seem to be.
   claim if succeeds { not result.is_too_uncertain() }
 
+  // The lowest point that meets the target decides, and no higher one stands in for it.
+  claim if @is_in_order() {
+    every point in @points {
+      if @is_lowest_within(point, target) {
+        (fails TooUncertain { .. }) == point.is_too_uncertain()
+      }
+    }
+  }
+
+  claim if fails TooUncertain { target: asked, level } and @is_in_order() {
+    asked == target and any point in @points {
+      identical(point.level, level) and @is_lowest_within(point, target)
+    }
+  }
+
   claim (fails TargetNotMet { .. }) == (not any_meets and all_known)
   claim if fails TargetUndecided { level, .. } and @is_in_order() {
     (any point in @points {
@@ -122,7 +143,15 @@ pub fn Curve.size_for(self, target: Probability) -> Point fails TargetNotMet | T
   }
 
   // The margin can rise from one level to the next, so a binary search could miss the lowest.
-  if @points.first_where(point => point.meets(target)) is some(point) { return point }
+  if @points.first_where(point => point.meets(target)) is some(point) {
+    // A higher level is no way out, since it rests on the same few repeats that got this far.
+    if point.summary() is some(summary) and 4.0 * summary.standard_error > summary.probability {
+      fail TooUncertain { target, level: point.level }
+    }
+
+    return point
+  }
+
   if @points.first_where(point => point.chance is not :estimated(_)) is some(point) {
     fail TargetUndecided { target, level: point.level }
   }
@@ -139,6 +168,12 @@ spec fn Point.is_within(self, target: Probability) -> Bool {
   match @chance {
     :estimated(summary) => summary.probability + 2.0 * summary.standard_error <= target
     :died_out(_) | :too_small(_) => false
+  }
+}
+
+spec fn Curve.is_lowest_within(self, point: Point, target: Probability) -> Bool {
+  point.is_within(target) and every other in @points {
+    if other.level < point.level { not other.is_within(target) }
   }
 }
 
@@ -228,5 +263,12 @@ TargetUndecided is Shown {
   fn text(self) -> Text {
     "no level was shown to meet the target of {@target}, and {@level} is the lowest level without a "
       + "probability. That doesn't show that the level is safe"
+  }
+}
+
+TooUncertain is Shown {
+  fn text(self) -> Text {
+    "{@level} is the lowest level that seems to meet the target of {@target}, but its odds are too "
+      + "uncertain to size by. That doesn't show that the level is safe: try more runs or repeats"
   }
 }

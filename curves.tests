@@ -388,8 +388,35 @@ test "a margin that's exactly the target meets it, even if higher levels' margin
   ])
 
   expect found.size_for(0.5).level == 2.0
-  expect found.size_for(F64.from_bits(0.5.bits() - 1)).level == 4.0
+  expect found.size_for(F64.from_bits(0.5.bits() - 1)) fails TooUncertain(e) and e.level == 4.0
   expect found.size_for(0.3) fails TargetUndecided(e) and e.level == 5.0
+}
+
+// Returns a curve with these probabilities and standard errors for the levels from 1 up.
+fn curve_by_hand(odds: [(Probability, F64)]) -> Curve {
+  points = List.filled_by(odds.size, at => {
+    (probability, standard_error) = odds[at]
+    summary = Summary { probability, spread: 0.0, standard_error, repeats: [] }
+    Point { level: F64(at + 1), chance: :estimated(summary) }
+  })
+
+  Curve { points, example_level: none, examples: [] }
+}
+
+test "a standard error of exactly a quarter of the probability is accepted" {
+  expect curve_by_hand([(0.25, 0.0625), (0.125, 0.01)]).size_for(0.5).level == 1.0
+}
+
+test "a point that's too uncertain is refused, and a higher one isn't given in its place" {
+  found = curve_by_hand([(0.25, each(0.07, F64.from_bits(0.0625.bits() + 1))), (0.125, 0.01)])
+  expect found.size_for(0.5) fails TooUncertain(e) and e.level == 1.0
+  expect found.size_for(0.2).level == 2.0
+  expect found.size_for(0.1) fails TargetNotMet(_)
+}
+
+test "the quarter isn't rounded, even for the smallest probabilities" {
+  found = curve_by_hand([(F64.from_bits(7), F64.from_bits(2))])
+  expect found.size_for(1.0) fails TooUncertain(_)
 }
 
 // An insurer's year, in which one rare, large claim is the likeliest way to a high loss.
@@ -414,8 +441,12 @@ test "an insurer isn't given a reserve whose odds are too uncertain" {
   expect "{found.points[121]}".starts_with("122: 2.789e-10 with a standard error of 2.4e-10,")
 
   expect found.size_for(0.01).level == 8.0
-  expect found.size_for(1e-9) fails _
-  expect found.size_for(0.001) fails _
+  expect found.size_for(0.001) fails TooUncertain(e) and e.level == 26.0 and e.target == 0.001
+  expect found.size_for(1e-9) fails TooUncertain(e)
+    and e.level == 122.0
+    and "{e}"
+      == "122 is the lowest level that seems to meet the target of 1e-9, but its odds are too "
+        + "uncertain to size by. That doesn't show that the level is safe: try more runs or repeats"
 }
 
 type Halvings = Int where 0 <= it <= 1_000

@@ -37,6 +37,7 @@ pub type NoLevels = curves.NoLevels
 pub type LevelIsNan = curves.LevelIsNan
 pub type TargetNotMet = curves.TargetNotMet
 pub type TargetUndecided = curves.TargetUndecided
+pub type TooUncertain = curves.TooUncertain
 
 pub data Options {
   // The runs in each repeat. With more, each repeat is closer and less likely to die out.
