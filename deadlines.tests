@@ -1,6 +1,6 @@
 // Tests README.md's advice on how to write a deadline.
 import random
-import ./odds { Model, Status, curve }
+import ./odds { Model, NoEstimate, Options, Status, curve, estimate }
 
 data Tosses { count: Int = 0, heads: Int = 0 }
 
@@ -15,6 +15,10 @@ fn within_12(tosses: Tosses) -> Status {
   if tosses.count >= 12 { :missed } else { :running }
 }
 
+fn nine_within_12(tosses: Tosses) -> Status {
+  if tosses.heads >= 9 { :reached } else { within_12(tosses) }
+}
+
 fn coin() -> Model<Tosses> {
   Model { start: Tosses {}, step: toss, score: heads_so_far, status: within_12 }
 }
@@ -25,4 +29,31 @@ test "sizing within 12 tosses counts the twelfth" {
   found = curve(coin(), 1, levels)
   expect found.size_for(2e-6).level == 9.0
   expect "{found.points[7]}".starts_with("8: 0.000003301 with a standard error of 3.9e-7,")
+}
+
+fn toss_as_listed(edit tosses: Tosses, edit _: random.Rng, are_heads: [Bool; 14]) {
+  if are_heads[tosses.count] { tosses.heads += 1 }
+  tosses.count += 1
+}
+
+test "whatever the tosses are, the first 12 count and no later one does" (are_heads: [Bool; 14]) {
+  start = Tosses { heads: each(0..=9) }
+  heads = start.heads + are_heads[..12].count(is_heads => is_heads)
+  options = Options { runs: 2, repeats: 2, max_steps: 13 }
+
+  no_event = Model { ..coin(), start, step: toss_as_listed(_, _, are_heads) }
+  for point in curve(no_event, 1, levels, options).points {
+    expect (point.chance is :estimated(_)) == (F64(heads) >= point.level)
+  }
+
+  with_event = Model { ..no_event, status: nine_within_12 }
+  for point in curve(with_event, 1, levels, options).points {
+    expect (point.chance is :estimated(_)) == (F64(heads) >= point.level or heads >= 9)
+  }
+
+  if heads >= 9 {
+    expect estimate(with_event, 1, options).summary.probability == 1.0
+  } else {
+    expect estimate(with_event, 1, options) fails NoEstimate(_)
+  }
 }
