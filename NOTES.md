@@ -19,6 +19,7 @@
 13. With a precision, the summary and the examples are exactly those of an ordinary estimate with the same seed and options, and as many repeats as the summary lists.
 14. That number is never below the options' `repeats` or above the most that I allow. It never depends on how those repeats end, since that would break rule 1.
 15. I'm told that the precision was met exactly when the standard error is at most the precision times the probability. Missing it isn't a failure.
+16. A deadline written as README.md advises counts its last step, and no later one.
 
 ## Other rules
 - A run's score is the highest on its whole path, and not that of its last state.

@@ -40,7 +40,7 @@ demo/main.stet is a slightly longer version, which draws the paths. Build it wit
 | `status` | The stopping condition: `:running`, `:reached` at the event, or `:missed`. |
 
 - They're named functions. To give one a setting, write `step: arrive_or_leave(_, _, rate)`.
-- **Every run has to stop** within `max_steps` steps, or `estimate` fails with `TooManySteps`. A run that's cut off never counts as a miss. For "within 1,000 steps", count the steps in the state, and return `:missed` when they run out.
+- **Every run has to stop** within `max_steps` steps, or `estimate` fails with `TooManySteps`. A run that's cut off never counts as a miss. For a limit that's part of the question, such as "within 12 steps", see "Deadlines".
 - **The score decides how good the estimate is.** The best one orders states by their chance of reaching the event. A poor one is still right on average, but most of its repeats are too low and a few are far too high, so with few repeats the standard error is too low as well. If the spread is as large as the probability, use more runs or a better score, and see whether the answer holds.
 - **A small spread doesn't show that the score is good.** If the likeliest way to the event is one that the score doesn't lead toward, such as a single rare jump, every repeat can miss it, and they'll agree closely on an answer that's far too low.
 
@@ -157,6 +157,34 @@ The repeats play the same rounds as an estimate's, and each stops once all its r
 - If the highest level has no probability, up to one repeat for each example is played again, as far as `example_level`. With as many examples or cores as repeats, that can double the time.
 - Each point lists how every repeat ended, which takes up to 24 bytes for each level and repeat. A thousand levels of 100,000 repeats take 2 GB, and a second or so more.
 
+## Deadlines
+For "within 12 steps", count the steps in the state, and **miss on step 13, before you test for the event.** Then the twelfth step counts and a thirteenth doesn't, in an estimate and in a curve. This model counts heads within 12 tosses:
+
+```stet
+data Tosses { count: Int = 0, heads: Int = 0 }
+
+fn toss(edit tosses: Tosses, edit rng: random.Rng) {
+  tosses.count += 1
+  if rng.chance(0.1) { tosses.heads += 1 }
+}
+
+fn heads_so_far(tosses: Tosses) -> F64 { F64(tosses.heads) }
+
+// For a curve with no event.
+fn within_12(tosses: Tosses) -> Status {
+  if tosses.count > 12 { :missed } else { :running }
+}
+
+// For an estimate, or a curve with an event. The deadline is tested first.
+fn nine_within_12(tosses: Tosses) -> Status {
+  if tosses.count > 12 { :missed } else if tosses.heads >= 9 { :reached } else { :running }
+}
+```
+
+- **Don't miss on step 12.** A state that has stopped is never scored, so you'd get the curve for 11 steps.
+- **Don't test for the event first.** Step 13 could then reach it, and the event passes every level.
+- **The thirteenth step is still taken,** though nothing that it does counts. So `step` has to allow for it, as does `max_steps`.
+
 ## What's proved
 A repeat is played in *rounds*, each of which drops the worst runs and replaces them. A run's *whole path* goes from the starting state to where it stops, and includes the steps that it shares with its ancestors (courses.stet defines it).
 
@@ -192,7 +220,7 @@ For every model whose state is an Int, whatever its three functions are:
 - That a curve refuses its levels before it plays a run, that it searches no further than its highest level, and that a thousand levels take little longer than one (test/levels.stet).
 - That each survivor is equally likely to be a parent, that every run, branch and repeat has random numbers of its own, and that each of a seed's low 64 bits counts.
 - That a call fails with `TooManySteps` just when one of its own runs is too long, that the limit otherwise changes nothing, and that the earliest repeat's failure is the one that's given.
-- That a state which has stopped is never scored.
+- That a state which has stopped is never scored, and that a deadline written as "Deadlines" shows counts its last step and no later one.
 - That no two examples have the same numbers, that they come from different repeats, and that there are as many as were asked for when there are enough.
 - That a call never holds a state for each step of a path, and that test/memory.stet's long examples of a large state stay under 100 MB.
 - That the paths kept during the search grow with the examples plus the repeats, and not with their product.

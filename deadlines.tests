@@ -11,16 +11,28 @@ fn toss(edit tosses: Tosses, edit rng: random.Rng) {
 
 fn heads_so_far(tosses: Tosses) -> F64 { F64(tosses.heads) }
 
+// For a curve with no event.
 fn within_12(tosses: Tosses) -> Status {
-  if tosses.count >= 12 { :missed } else { :running }
+  if tosses.count > 12 { :missed } else { :running }
 }
 
+// For an estimate, or a curve with an event. The deadline is tested first.
 fn nine_within_12(tosses: Tosses) -> Status {
-  if tosses.heads >= 9 { :reached } else { within_12(tosses) }
+  if tosses.count > 12 { :missed } else if tosses.heads >= 9 { :reached } else { :running }
 }
 
 fn coin() -> Model<Tosses> {
   Model { start: Tosses {}, step: toss, score: heads_so_far, status: within_12 }
+}
+
+const readme: Str = embed "README.md"
+const this_file: Str = embed "deadlines.tests"
+
+test "README.md shows the very deadlines that are tested here" {
+  section = readme.cut_text("## Deadlines\n").1 else panic("there's no section on deadlines")
+  code = section.split_text("```").get(1)?.strip_prefix("stet\n") else panic("it has no code")
+  expect code.contains("fn within_12(") and code.contains("fn nine_within_12(")
+  expect this_file.contains(code)
 }
 
 const levels = List.filled_by(12, at => F64(at + 1))
@@ -29,6 +41,15 @@ test "sizing within 12 tosses counts the twelfth" {
   found = curve(coin(), 1, levels)
   expect found.size_for(2e-6).level == 9.0
   expect "{found.points[7]}".starts_with("8: 0.000003301 with a standard error of 3.9e-7,")
+}
+
+fn missed_on_12(tosses: Tosses) -> Status {
+  if tosses.count >= 12 { :missed } else { :running }
+}
+
+test "a model that misses on its twelfth toss gets the curve for 11" {
+  found = curve(Model { ..coin(), status: missed_on_12 }, 1, levels)
+  expect "{found.points[7]}".starts_with("8: 0.000001032 with a standard error of 1.4e-7,")
 }
 
 fn toss_as_listed(edit tosses: Tosses, edit _: random.Rng, are_heads: [Bool; 14]) {

@@ -14,7 +14,7 @@ import random
 import rare/odds { Model, Status }
 
 type Tree = leaf | node(List<Tree>)
-data World { names: Map<Text, F64>, tree: Tree, left: u8 }
+data World { names: Map<Text, F64>, tree: Tree, tries: u8 }
 
 fn depth(tree: Tree) -> Int {
   match tree {
@@ -26,23 +26,23 @@ fn depth(tree: Tree) -> Int {
 fn grow(edit world: World, edit rng: random.Rng, rate: F64) {
   world.names["{rng.below(9)}"] = rng.normal() * rate
   if rng.chance(rate) { world.tree = :node([world.tree]) }
-  world.left -= 1
+  world.tries += 1
   if world.names.size > 9 { panic("there are only nine names") }
 }
 
 fn score(world: World) -> F64 { F64(depth(world.tree)) }
 
 fn status(world: World) -> Status {
-  if depth(world.tree) >= 10 { :reached } else if world.left == 0 { :missed } else { :running }
+  if world.tries > 15 { :missed } else if depth(world.tree) >= 10 { :reached } else { :running }
 }
 
 fn main() -> u8 {
-  start = World { names: Map(), tree: :leaf, left: 15 }
+  start = World { names: Map(), tree: :leaf, tries: 0 }
   model = Model { start, step: grow(_, _, 0.2), score, status }
   summary = odds.estimate(model, 1).summary
   Console.print("{summary}")
 
-  // Only the event passes level 10, and passing 9 takes 9 successes in 14 tries, or 3.8e-4.
+  // Only the event passes level 10, and passing 9 takes 9 successes in 15 tries, or 7.8e-4.
   point = odds.curve(model, 1, [8.0, 9.0, 10.0]).size_for(2.5e-4)
   if point.level != 10.0 or point.summary() != summary { return 1 }
 
