@@ -107,6 +107,12 @@ test "an event that's too rare to express gets the most repeats" {
     and repeats == List.filled(3, Repeat.too_small)
 }
 
+test "a climb with no event fails after the fewest repeats" {
+  climb = ladder(0.5, no_limit)
+  expect estimate_to_precision(climb, 1, 0.1, Options { runs: 100 }, 40) fails TooSmall { repeats }
+    and repeats == List.filled(20, Repeat.too_small)
+}
+
 fn always_nan(_: Int) -> F64 { F64.nan() }
 
 test "a run that's too long, or a score of NaN, fails the call" {
