@@ -258,3 +258,46 @@ test "a limit on steps fails the call or changes nothing, even if only a trial o
 
   expect only_trials > 0 and answered > 0
 }
+
+// Asks for trials as a call does, and returns how many were played and the answer's repeats.
+fn trials_and_repeats(all: [Repeat], fewest: Size, most: Size) -> (Size, Size) {
+  var played: Size = 0
+  loop {
+    more = more_trials(all[..played], 0.1, fewest, most)
+    if more == 0 {
+      return (played, repeats_needed(all[..played], 0.1, fewest, most))
+    }
+
+    played += more
+  }
+}
+
+const some_endings: [Repeat; 4] = [:too_small, :died_out(1.0), :died_out(2.0), :reached(0.5)]
+
+type Position = Int where 0 <= it <= 45
+type Fewest = Int where 2 <= it <= 40
+
+test "with no sign of the event, trials stop early just when an opening one is too small" (
+  usual: Small,
+  unusual: [(Position, Small); 3],
+  fewest: Fewest,
+  extra: Extra,
+) {
+  var all = List.filled(200, some_endings[usual])
+  for (at, ending) in unusual[..each(0..=3)] { all[at] = some_endings[ending] }
+  most = fewest + extra
+
+  // README.md promises the fewest repeats and 8, or 32 if they all end alike, up to the most.
+  var opening = min(max(fewest, 8), most)
+  if all[..opening].count(trial => trial == all[0]) == opening {
+    opening = min(max(fewest, 32), most)
+  }
+
+  (played, repeats) = trials_and_repeats(all, fewest, most)
+  expect opening <= played <= most and fewest <= repeats <= played
+  if all[..opening].has(:too_small) and not all[..opening].has(:reached(0.5)) {
+    expect (played, repeats) == (opening, fewest)
+  } else if not all[..played].has(:reached(0.5)) {
+    expect (played, repeats) == (most, most)
+  }
+}
