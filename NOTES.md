@@ -1,7 +1,7 @@
 # Notes
 
 ## Open questions
-- With a precision, "an event that no repeat reaches gets the most". What if a trial repeat reached it, but none of the answer's did? Today the call fails with the number that was chosen, which may be below the most. Adding repeats only then would make the estimate too high on average, and rule 1 comes first. The number is chosen so that this is rare.
+None.
 
 ## Rules that must always hold
 1. The estimate, with or without a precision, and each point of a curve, is right on average, however few runs I use and however poor my score is.
@@ -34,4 +34,5 @@
 - A repeat whose estimate falls below 2.2e-308 in the round that would take all its runs past a level is too small for that level.
 - A curve's examples are those that asking for their level alone would give. It names that level even if no examples were asked for.
 - The most repeats is 10,000 by default even if the options' `repeats` is higher, so that's a caller's mistake too.
+- Only the opening trials can cut a precision's trials short. If they all died out, a later trial that's too small doesn't.
 - If the fewest and the most repeats are equal, no trial repeats are played.

@@ -100,12 +100,17 @@ The precision has to be above 0 and at most 1. The options' `repeats` is the few
 | `summary`, `examples` | Exactly what `estimate` gives for the same seed and options, with as many repeats as `summary.repeats` lists. |
 | `meets_precision` | Whether the standard error is at most the precision times the probability. Missing it isn't a failure. |
 
-The number comes from *trials*, which are separate repeats that the answer leaves out. Adding repeats until the answer looked precise would make it wrong on average. The answer gets 30% more repeats than the trials suggest, and enough that one is very likely to reach the event. If no trial reaches it, the answer gets the most.
+The number comes from *trials*, which are separate repeats that the answer leaves out. Adding repeats until the answer looked precise would make it wrong on average. The answer gets 30% more repeats than the trials suggest, and enough that one is very likely to reach the event.
 
+The *opening trials* are always played. They're as many as the fewest repeats and at least 8, or at least 32 if those all end alike, but never more than `max_repeats`. When the trials don't reach the event:
+- If none of the opening trials reaches it, and at least one of them is `:too_small`, no more are played, and the answer gets the fewest repeats. That's what happens if the score keeps rising and the model has no event. **Raise `repeats` to look harder.**
+- Otherwise, if no trial reaches it, as when they all just die out, the answer gets the most.
+
+Before you rely on a precision:
 - **The precision can be missed with repeats to spare,** since the trials only estimate the spread. In our runs, that was 1 call in 50 with a good score and a few hundred repeats, and up to 1 in 3 with a few dozen repeats, very few runs or a poor score. Ask for a tighter precision if that matters. Don't try seeds until one meets it, since the answers that you kept wouldn't be right on average.
 - **Meeting it is only as good as the standard error,** which can be far too low with a poor score, as "The model" explains. Raising `repeats` makes the trials look harder too.
-- **It takes about three times as long as a lucky guess.** There are at least as many trials as the answer has repeats. There are also at least 8, or 32 if they all end alike, but never more than `max_repeats`. If the fewest and the most are equal, there are none.
-- **It fails in the same four ways as `estimate`.** `NoEstimate` and `TooSmall` go by the answer's repeats alone, and hold those. They can be fewer than the most if a trial reached the event. `TooManySteps` and `ScoreIsNan` can also come from a trial, and the trials are played first.
+- **It takes about three times as long as a lucky guess.** There are at least as many trials as the answer has repeats. If the fewest and the most are equal, there are none.
+- **It fails in the same four ways as `estimate`.** `NoEstimate` and `TooSmall` go by the answer's repeats alone, and hold those. They can be fewer than the most if a trial reached the event, or an opening trial was too small. `TooManySteps` and `ScoreIsNan` can also come from a trial, and the trials are played first.
 
 ## Many levels, and sizing
 How large does the buffer have to be, to overflow only once in a billion? `odds.curve(model, seed, levels, options)` gives the odds of many levels from one search, and `size_for` picks the one that meets a target. A level is a score. A run *passes* it if any of its running states, including the start, scores at least that much, or if it reaches the event. The event passes every level, so this buffer has none:
@@ -214,7 +219,7 @@ For every model whose state is an Int, whatever its three functions are:
 
 **Only tested:**
 - That the estimate, with or without a precision, and each point are right on average. They're compared with exact answers, down to two runs and with misleading scores.
-- That a precision's number of repeats goes by the trials alone, and not by how the answer comes out. It's about as many as are needed, the fewest if that's plainly enough, and the most if no trial reaches the event.
+- That a precision's number of repeats goes by the trials alone, and not by how the answer comes out. It's about as many as are needed, and the fewest if that's plainly enough. If the trials don't reach the event, it's the fewest or the most, as "Asking for a precision" says.
 - That a precision is usually met, and how many trials are played.
 - That a curve's probabilities never rise, since that takes the arithmetic of the mean too, and that a level which only the event passes gets the estimate's summary.
 - That a curve refuses its levels before it plays a run, that it searches no further than its highest level, and that a thousand levels take little longer than one (test/levels.stet).

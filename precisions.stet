@@ -21,12 +21,27 @@ const fewest_trials = 8
 // With few runs or a likely event, a handful of trials can all end alike by chance.
 const fewest_identical_trials = 32
 
+// Returns how many trials are always played. It can rise once the first of them have ended.
+fn opening_size(trials: [Repeat], fewest: Size, most: Size) -> Size {
+  first = max(fewest, min(fewest_trials, most))
+  are_alike = trials.size >= first and trials[..first].all(trial => trial == trials[0])
+  if are_alike { max(first, min(fewest_identical_trials, most)) } else { first }
+}
+
 // Returns how many repeats the answer should have, going by how the trials ended.
 pub fn repeats_needed(trials: [Repeat], precision: Precision, fewest: Size, most: Size) -> Size {
   require trials.size >= 2, fewest <= most
 
   claim fewest <= result <= most
-  claim if not trials.any(trial => trial is :reached(_)) { result == most }
+  claim if not trials.any(trial => trial is :reached(_)) {
+    spec is_too_small = trials.first_items(opening_size(trials, fewest, most)).has(:too_small)
+    result == if is_too_small { fewest } else { most }
+  }
+
+  // The model may well have no event. A repeat that's too small plays the most rounds, so the most
+  // repeats could take hours to say so.
+  opening = trials.first_items(opening_size(trials, fewest, most))
+  if opening.has(:too_small) and not opening.any(trial => trial is :reached(_)) { return fewest }
 
   // A trial that was too small counts as 0. It's for the answer's own repeats to fail that way.
   counted = trials.map(trial => if trial is :too_small { Repeat.died_out(none) } else { trial })
@@ -47,11 +62,8 @@ pub fn more_trials(trials: [Repeat], precision: Precision, fewest: Size, most: S
   claim trials.size + result >= fewest
 
   done = trials.size
-  first = max(fewest, min(fewest_trials, most))
-  if done < first { return first - done }
-  if done < fewest_identical_trials and trials.all(trial => trial == trials[0]) {
-    return min(fewest_identical_trials, most) - done
-  }
+  opening = opening_size(trials, fewest, most)
+  if done < opening { return opening - done }
 
   needed = repeats_needed(trials, precision, fewest, most)
   if needed <= done { return 0 }

@@ -30,13 +30,11 @@ test "trials that agree need only the fewest, for any precision" {
   expect repeats_needed(trials, each(1.0, 5e-324), 2, 500) == 2
 }
 
-test "if no trial reaches the event, the most are needed" {
-  expect repeats_needed(
-    [:died_out(4.0), each(Repeat.died_out(none), Repeat.too_small)],
-    1.0,
-    2,
-    500,
-  ) == 500
+test "if no trial reaches the event, the most are needed, unless an opening one is too small" {
+  expect repeats_needed([:died_out(4.0), :died_out(none)], 1.0, 2, 500) == 500
+  expect repeats_needed([:died_out(4.0), :too_small], 1.0, 2, 500) == 2
+  expect repeats_needed(List.filled(31, Repeat.died_out(4.0)) + [:too_small], 1.0, 2, 500) == 2
+  expect repeats_needed(List.filled(32, Repeat.died_out(4.0)) + [:too_small], 1.0, 2, 500) == 500
 }
 
 test "a trial that was lost counts as 0, and a loose precision still gets enough for an estimate" {
@@ -93,7 +91,7 @@ test "a start that's at the event meets any precision with the fewest repeats" {
   expect found.meets_precision
 }
 
-test "an event that no repeat reaches gets the most repeats, which are 10,000 by default" {
+test "trials that all die out get the most repeats, which are 10,000 by default" {
   expect estimate_to_precision(counter(), 1, 0.1, max_repeats: 100) fails NoEstimate { repeats }
     and repeats == List.filled(100, Repeat.died_out(4.0))
 
@@ -101,16 +99,21 @@ test "an event that no repeat reaches gets the most repeats, which are 10,000 by
     and e.repeats.size == 10_000
 }
 
-test "an event that's too rare to express gets the most repeats" {
+test "an event that's too rare to express gets the fewest repeats" {
   options = Options { runs: 40, repeats: 2 }
   expect estimate_to_precision(ladder(0.5, 1_200), 1, 0.1, options, 3) fails TooSmall { repeats }
-    and repeats == List.filled(3, Repeat.too_small)
+    and repeats == List.filled(2, Repeat.too_small)
 }
 
 test "a climb with no event fails after the fewest repeats" {
   climb = ladder(0.5, no_limit)
   expect estimate_to_precision(climb, 1, 0.1, Options { runs: 100 }, 40) fails TooSmall { repeats }
     and repeats == List.filled(20, Repeat.too_small)
+}
+
+test "if only a trial reached the event, the failure may hold fewer than the most repeats" {
+  expect estimate_to_precision(ladder(1e-4, 1), 245, 0.5) fails NoEstimate(e)
+    and e.repeats.size == 28
 }
 
 fn always_nan(_: Int) -> F64 { F64.nan() }

@@ -20,7 +20,8 @@ fn year_status(year: Year) -> Status {
 // Repeats that died out don't make a point too uncertain, so long as there are plenty of others.
 fn check_insurer() {
   insurer = Model { start: Year {}, step: pay_claims, score: loss_of, status: year_status }
-  found = odds.curve(insurer, 1, List.filled_by(3_000, at => F64(at + 1)), Options { repeats: 1_000 })
+  found =
+    odds.curve(insurer, 1, List.filled_by(3_000, at => F64(at + 1)), Options { repeats: 1_000 })
   reserve = "{found.size_for(0.0001)}"
   expected = "50: 0.00007452 with a standard error of 0.0000091, from 1000 repeats; "
     + "all runs died out in 17"
