@@ -138,7 +138,15 @@ fn main() {
 - **The curve is of the highest score on a path, so the score has to be the thing that you're sizing.** If it's anything else, such as fullness plus a bonus for the time that's left, the levels aren't sizes of buffer.
 - **The margin is only as good as the standard error.** With a poor score or few repeats that can be far too low, as "The model" explains, and then so can the level that's chosen.
 - **Sizing refuses a point whose odds are too uncertain, but no rule catches every wrong point.** Where one rare, large step is the likeliest way to a level, such as one huge claim on an insurer, that level's odds can come out far too low, even with a small standard error.
-- **A run doesn't stop at a level.** It stops only by the model's `status`, and still has to within `max_steps`.
+- **A run doesn't stop at a level.** It stops only by the model's `status`, and still has to within `max_steps`. So with no event, a buffer that fills as fast as it drains fails with `TooManySteps`, even for low levels.
+
+The way out is to **make the highest level the event,** which stops a run once it has passed them all. That doesn't change the true odds of any level up to there. Don't ask for a higher one, which would get the event's odds. For levels up to 100:
+
+```stet
+fn until_empty_or_100(packets: Int) -> Status {
+  if packets >= 100 { :reached } else if packets == 0 { :missed } else { :running }
+}
+```
 
 | In a curve | What it is |
 |-|-|

@@ -71,6 +71,15 @@ test "a level that's too small to express doesn't spoil the lower ones" {
   expect high.chance == :too_small([:too_small, :too_small])
 }
 
+test "with the highest level as its event, a balanced buffer gets the right odds of each level" {
+  top = each(2, 7, 30)
+  for point in curve(walk(0.5, top), 1, one_to(top), Options { runs: 200 }).points {
+    summary = summary_of(point)
+    expect (summary.probability - 1.0 / point.level).abs() <= 4.0 * summary.standard_error
+    expect summary.standard_error <= 0.05 / point.level
+  }
+}
+
 fn nan_at_25(position: Int) -> F64 {
   if position == 25 { F64.nan() } else { F64(position) }
 }

@@ -36,4 +36,37 @@ fn check_insurer() {
   fail Wrong { what: "it chose {unsafe}" }
 }
 
-fn main() { check_insurer() }
+fn arrive_or_leave(edit packets: Int, edit rng: random.Rng) {
+  packets += if rng.chance(0.5) { 1 } else { -1 }
+}
+
+fn fullness(packets: Int) -> F64 { F64(packets) }
+
+fn until_empty(packets: Int) -> Status {
+  if packets == 0 { :missed } else { :running }
+}
+
+fn until_empty_or_100(packets: Int) -> Status {
+  if packets >= 100 { :reached } else if packets == 0 { :missed } else { :running }
+}
+
+// It fills as fast as it drains, so it needs README.md's way out: the highest level as its event.
+fn check_balanced_buffer() {
+  buffer = Model { start: 1, step: arrive_or_leave, score: fullness, status: until_empty_or_100 }
+  found = odds.curve(buffer, 1, [10.0, 100.0])
+  is_right = "{found}".lines() == [
+    "10: 0.1001 with a standard error of 0.0011, from 20 repeats",
+    "100: 0.009956 with a standard error of 0.000085, from 20 repeats",
+  ]
+
+  if not is_right { fail Wrong { what: "the curve is {found}" } }
+
+  no_event = Model { ..buffer, status: until_empty }
+  endless = odds.curve(no_event, 1, [10.0, 100.0]) catch odds.TooManySteps(_) { return }
+  fail Wrong { what: "with no event, the curve is {endless}" }
+}
+
+fn main() {
+  check_insurer()
+  check_balanced_buffer()
+}
