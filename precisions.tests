@@ -145,6 +145,14 @@ test "a standard error of exactly the precision meets it" {
   expect ties > 0
 }
 
+test "more than 10,000 repeats can be asked for without giving a most" {
+  (precision, is_met) = each((0.5, true), (0.001, false))
+  found = estimate_to_precision(buffer(top: 4), 1, precision, Options { runs: 10, repeats: 10_001 })
+  expect found.meets_precision == is_met
+  expect "{found.summary}"
+    == "0.0667 with a standard error of 0.00048, from 10001 repeats; all runs died out in 223"
+}
+
 test "a precision outside its range, or a most below the fewest, is a caller's mistake" {
   sim.allow_panics(1)
   (precision, most) = each((0.0, 20), (-0.1, 20), (1.0000001, 20), (F64.nan(), 20), (0.1, 19))
