@@ -153,6 +153,18 @@ test "more than 10,000 repeats can be asked for without giving a most" {
     == "0.0667 with a standard error of 0.00048, from 10001 repeats; all runs died out in 223"
 }
 
+type ManyRepeats = Int where 2 <= it <= 12_000
+
+test "any options can be used without a most, which is then 10,000 or the fewest" (
+  drawn: ManyRepeats,
+) {
+  // Every repeat dies out at once, so the answer gets the most.
+  model = Model { ..counter(), start: 5 }
+  repeats = each(drawn, 12_002 - drawn)
+  expect estimate_to_precision(model, 1, 0.1, Options { runs: 2, repeats }) fails NoEstimate(e)
+    and e.repeats.size == max(repeats, 10_000)
+}
+
 test "a precision outside its range, or a most below the fewest, is a caller's mistake" {
   sim.allow_panics(1)
   (precision, most) = each((0.0, 20), (-0.1, 20), (1.0000001, 20), (F64.nan(), 20), (0.1, 19))
