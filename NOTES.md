@@ -33,6 +33,5 @@ None.
 - A level of -0 is given as 0, so that its point doesn't depend on whether 0 was asked for too.
 - A repeat whose estimate falls below 2.2e-308 in the round that would take all its runs past a level is too small for that level.
 - A curve's examples are those that asking for their level alone would give. It names that level even if no examples were asked for.
-- The most repeats is 10,000 by default even if the options' `repeats` is higher, so that's a caller's mistake too.
 - Only the opening trials can cut a precision's trials short. If they all died out, a later trial that's too small doesn't.
 - If the fewest and the most repeats are equal, no trial repeats are played.

@@ -93,7 +93,7 @@ fn main() {
 }
 ```
 
-The precision has to be above 0 and at most 1. The options' `repeats` is the fewest that the answer may have. `max_repeats` is the most, which is 10,000 by default and can't be below the fewest.
+The precision has to be above 0 and at most 1. The options' `repeats` is the fewest that the answer may have. `max_repeats` is the most, and giving one below the fewest panics. If you give none, it's 10,000 or the options' `repeats`, whichever is greater.
 
 | In the result | What it is |
 |-|-|
@@ -215,7 +215,7 @@ For every model whose state is an Int, whatever its three functions are:
 - **The answer.** A summary, a `NoEstimate` or a `TooSmall` lists how each repeat really ended, in order. Each had as many runs as were asked for, and used `random.stream(seed, index)`. So asking for more repeats or examples doesn't change how one ends. The probability and the spread are worked out from those same repeats. If a repeat was `:too_small`, the probability is at least 1e-290.
 - **Failures.** `estimate` fails with `NoEstimate` only if every repeat died out, with `TooSmall` only if one was `:too_small`, and with `ScoreIsNan` only if the model scores some running state as NaN. It fails with `TooManySteps` only if some path of the model is longer than `max_steps`, and that's the limit that it reports.
 - **Examples.** Each one's numbers replay to the event, with no stop on the way. An estimate has no more examples than were asked for, and at least one if any were.
-- **A precision.** `estimate_to_precision` gives exactly the summary and examples of an estimate with as many repeats as it lists. That number is at least the options' `repeats` and at most `max_repeats`, but how it's chosen is only tested. `meets_precision` is true exactly when the standard error is at most the precision times the probability. The call fails only as "Failures" says. No trial is one of the answer's repeats.
+- **A precision.** `estimate_to_precision` gives exactly the summary and examples of an estimate with as many repeats as it lists. That number is at least the options' `repeats` and at most `max_repeats` or its default, but how it's chosen is only tested. `meets_precision` is true exactly when the standard error is at most the precision times the probability. The call fails only as "Failures" says. No trial is one of the answer's repeats.
 - **Levels.** A curve has one point for each distinct level, in rising order. It fails with `NoLevels` or `LevelIsNan` exactly when the list is empty or has a NaN, and with `ScoreIsNan` or `TooManySteps` only as "Failures" says.
 - **Points.** A point lists how an estimate's repeats would end if each stopped as soon as all its runs had passed that level. So the list is the same whichever other levels are asked for, and no repeat's estimate rises from one level to the next. A point is `:died_out` only if all its repeats are, is `:too_small` only if one is, and otherwise has their summary.
 - **A curve's examples.** `example_level` is the highest level with a probability, and without one there are no examples. Each replays within `max_steps`, and passes that level at its last state and no earlier. There are no more than were asked for, and at least one if any were.

@@ -118,21 +118,24 @@ pub fn estimate<State: Owned + Copy>(
   Estimate { summary, examples: examples_from(outcomes, model, :event, options.examples) }
 }
 
+const default_max_repeats = 10_000
+
 // Gives an estimate with about as many repeats as the precision needs, from `options.repeats` to
-// `max_repeats`. That number comes from separate trials, so the answer can still miss the
-// precision.
+// `max_repeats`, which by default is 10,000 or `options.repeats`, whichever is greater. That number
+// comes from separate trials, so the answer can still miss the precision.
 pub fn estimate_to_precision<State: Owned + Copy>(
   model: Model<State>,
   seed: i128,
   precision: Precision,
   options: Options = Options {},
-  max_repeats: Size = 10_000,
+  max_repeats: Size? = none,
 ) -> PrecisionEstimate fails NoEstimate | TooSmall | ScoreIsNan | TooManySteps {
-  require max_repeats >= options.repeats
+  require (max_repeats else options.repeats) >= options.repeats,
+    "`max_repeats` can't be below the options' `repeats`"
 
-  claim if succeeds {
-    options.repeats <= result.summary.repeats.size <= max_repeats
-  }
+  spec allowed = max_repeats else max(10_000, options.repeats)
+
+  claim if succeeds { options.repeats <= result.summary.repeats.size <= allowed }
 
   claim if succeeds {
     estimate(model, seed, Options { ..options, repeats: result.summary.repeats.size }) returns plain
@@ -152,13 +155,13 @@ pub fn estimate_to_precision<State: Owned + Copy>(
 
   // It fails only for an estimate's reasons, and so never because the precision was missed.
   claim if fails NoEstimate { repeats } {
-    options.repeats <= repeats.size <= max_repeats
+    options.repeats <= repeats.size <= allowed
       and were_played(repeats, model, seed, options, :event)
       and every repeat in repeats { repeat is :died_out(_) }
   }
 
   claim if fails TooSmall { repeats } {
-    options.repeats <= repeats.size <= max_repeats
+    options.repeats <= repeats.size <= allowed
       and were_played(repeats, model, seed, options, :event)
       and repeats.has(:too_small)
   }
@@ -166,7 +169,8 @@ pub fn estimate_to_precision<State: Owned + Copy>(
   claim if fails ScoreIsNan {} { can_score_nan(model) }
   claim if fails TooManySteps { limit } { limit == options.max_steps and can_outlast(model, limit) }
 
-  repeats = choose_repeats(model, seed, precision, options, max_repeats)
+  most = max_repeats else max(default_max_repeats, options.repeats)
+  repeats = choose_repeats(model, seed, precision, options, most)
   found = estimate(model, seed, Options { ..options, repeats })
   meets_precision = found.summary.standard_error <= precision * found.summary.probability
   PrecisionEstimate { summary: found.summary, examples: found.examples, meets_precision }

@@ -173,6 +173,14 @@ test "a precision outside its range, or a most below the fewest, is a caller's m
   }) fails _
 }
 
+test "a most that's given is never raised, even if it's the usual default" {
+  sim.allow_panics(1)
+  options = Options { runs: 2, repeats: 10_001 }
+  expect tasks.isolated(() => {
+    _ = estimate_to_precision(counter(), 1, 0.1, options, each(10_000, 0)) catch _ { return }
+  }) fails _
+}
+
 type Percent = Int where 1 <= it <= 100
 type Few = Int where 2 <= it <= 12
 type Extra = Int where 0 <= it <= 100
