@@ -43,6 +43,7 @@ demo/main.stet is a slightly longer version, which draws the paths. Build it wit
 - **Every run has to stop** within `max_steps` steps, or `estimate` fails with `TooManySteps`. A run that's cut off never counts as a miss. For a limit that's part of the question, such as "within 12 steps", see "Deadlines".
 - **The score decides how good the estimate is.** The best one orders states by their chance of reaching the event. A poor one is still right on average, but most of its repeats are too low and a few are far too high, so with few repeats the standard error is too low as well. If the spread is as large as the probability, use more runs or a better score, and see whether the answer holds.
 - **A small spread doesn't show that the score is good.** If the likeliest way to the event is one that the score doesn't lead toward, such as a single rare jump, every repeat can miss it, and they'll agree closely on an answer that's far too low.
+- **The standard error can be too low even with the best score.** For very small odds, a few high repeats make up much of the mean, and 20 can miss them. One of our answers near 1e-283 was almost 6 standard errors too low. An event that's nearly certain can get a standard error of 0, if no run happens to miss it.
 
 ## The answer
 `odds.estimate(model, seed, odds.Options { runs: 1_000, repeats: 20, examples: 3, max_steps: 10_000_000 })` shows the defaults. There have to be at least 2 runs and 2 repeats, and `max_steps` is at least 1. The repeats share the machine's cores, and the same arguments give the same answer. A repeat makes up to about `runs * ln(1 / probability)` branches. The search keeps one state for each run, however long the paths are.
@@ -107,8 +108,8 @@ The *opening trials* are always played. They're as many as the fewest repeats an
 - Otherwise, if no trial reaches it, as when they all just die out, the answer gets the most.
 
 Before you rely on a precision:
-- **The precision can be missed with repeats to spare,** since the trials only estimate the spread. In our runs, that was 1 call in 50 with a good score and a few hundred repeats, and up to 1 in 3 with a few dozen repeats, very few runs or a poor score. Ask for a tighter precision if that matters. Don't try seeds until one meets it, since the answers that you kept wouldn't be right on average.
-- **Meeting it is only as good as the standard error,** which can be far too low with a poor score, as "The model" explains. Raising `repeats` makes the trials look harder too.
+- **The precision can be missed with repeats to spare,** since the trials only estimate the spread. In our runs, that was 1 call in 50 with a good score and a few hundred repeats, and up to 1 in 3 with a few dozen repeats, very few runs, a poor score or very small odds. Ask for a tighter precision if that matters, since a higher `max_repeats` won't help. Don't try seeds until one meets it, since the answers that you kept wouldn't be right on average.
+- **Meeting it is only as good as the standard error,** which can be far too low, as "The model" explains. Raising `repeats` makes the trials look harder too.
 - **It takes about three times as long as a lucky guess.** There are at least as many trials as the answer has repeats. If the fewest and the most are equal, there are none.
 - **It fails in the same four ways as `estimate`.** `NoEstimate` and `TooSmall` go by the answer's repeats alone, and hold those. They can be fewer than the most if a trial reached the event, or an opening trial was too small. `TooManySteps` and `ScoreIsNan` can also come from a trial, and the trials are played first.
 
