@@ -103,7 +103,7 @@ The precision has to be above 0 and at most 1. The options' `repeats` is the few
 
 The number comes from *trials*, which are separate repeats that the answer leaves out. Adding repeats until the answer looked precise would make it wrong on average. The answer gets 30% more repeats than the trials suggest, and enough that one is very likely to reach the event.
 
-The *opening trials* are always played. They're as many as the fewest repeats and at least 8, or at least 32 if those all end alike, but never more than `max_repeats`. When the trials don't reach the event:
+The *opening trials* are the least that are played, if any are. They're as many as the fewest repeats and at least 8, or at least 32 if those all end alike, but never more than `max_repeats`. When the trials don't reach the event:
 - If none of the opening trials reaches it, and at least one of them is `:too_small`, no more are played, and the answer gets the fewest repeats. That's what happens if the score keeps rising and the model has no event. **Raise `repeats` to look harder.**
 - Otherwise, if no trial reaches it, as when they all just die out, the answer gets the most.
 

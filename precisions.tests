@@ -65,6 +65,7 @@ test "it takes 32 trials to show that there's no spread" {
 }
 
 test "a precision that the fewest repeats plainly meet gets no more" {
+  set_time_limit(120s)
   found = estimate_to_precision(buffer(), 1, 0.5)
   expect "{found.summary}" == "9.218e-10 with a standard error of 3.2e-11, from 20 repeats"
   expect found.meets_precision
