@@ -35,6 +35,12 @@ test "the buffer's odds at each of 30 levels" {
     == [Point { ..points[10], level: 10.5 }, points[10], points[19]]
 }
 
+test "the seeds -1 and 2^64 - 1 give the same curve" {
+  found = curve(buffer(), -1, [10.0])
+  expect curve(buffer(), (1 << 64) - 1, [10.0]) == found
+  expect "{found}" == "10: 0.0009914 with a standard error of 0.000023, from 20 repeats"
+}
+
 test "a model needn't have an event" {
   points = curve(endless_buffer(), 1, one_to(40)).points
   expect "{summary_of(points[39])}" == "9.027e-13 with a standard error of 3e-14, from 20 repeats"
@@ -255,6 +261,16 @@ test "the examples are for the highest level that has a probability" {
   expect found.points[1].chance is :too_small(repeats)
     and repeats.any(repeat => repeat is :reached(_))
   expect has_three_to(found, model, 500)
+}
+
+test "with no examples asked for, a curve still names their level, and has the same points" {
+  found = curve(buffer(), 1, [11.0, 20.0], Options { examples: 0 })
+  expect found.examples.is_empty() and found.example_level == 20.0
+  expect found.points == curve(buffer(), 1, [11.0, 20.0]).points
+  expect "{found}".lines() == [
+    "11: 0.0004841 with a standard error of 0.000013, from 20 repeats",
+    "20: 9.384e-7 with a standard error of 2.6e-8, from 20 repeats",
+  ]
 }
 
 test "a start that passes the level is the only example" {

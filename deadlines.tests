@@ -1,6 +1,6 @@
 // Tests README.md's advice on how to write a deadline.
 import random
-import ./odds { Model, NoEstimate, Options, Status, curve, estimate }
+import ./odds { Model, NoEstimate, Options, Status, TooManySteps, curve, estimate }
 
 data Tosses { count: Int = 0, heads: Int = 0 }
 
@@ -41,6 +41,16 @@ test "sizing within 12 tosses counts the twelfth" {
   found = curve(coin(), 1, levels)
   expect found.size_for(2e-6).level == 9.0
   expect "{found.points[7]}".starts_with("8: 0.000003301 with a standard error of 3.9e-7,")
+}
+
+test "the thirteenth toss is still taken, so `max_steps` has to allow for it" {
+  model = Model { ..coin(), status: nine_within_12 }
+  expect estimate(model, 1, Options { max_steps: 12 }) fails TooManySteps { limit: 12 }
+
+  // The exact odds are 1.658e-7.
+  found = estimate(model, 1, Options { max_steps: 13 })
+  expect "{found.summary}".starts_with("1.591e-7 with a standard error of 3.1e-8,")
+  expect found.examples.map(example => example.numbers.size) == [12, 12, 12]
 }
 
 fn missed_on_12(tosses: Tosses) -> Status {

@@ -1,7 +1,7 @@
 import math
 import tasks
 import ./runs { numbers_of }
-import ./samples { Chain, Small, chain_model, chain_odds, counter, ladder, no_limit, walk }
+import ./samples { Chain, Small, buffer, chain_model, chain_odds, counter, ladder, no_limit, walk }
 
 // The gambler's ruin formula.
 fn walk_odds(up: F64, top: Int) -> F64 {
@@ -265,6 +265,38 @@ test "the first examples come from different repeats" {
   found = estimate(walk(0.3, 20), 1, Options { runs: 50, repeats: 4, examples: 4 })
   numbers = found.examples.flat_map(example => example.numbers)
   expect found.examples.size == 4 and Set.of(numbers).size == numbers.size
+}
+
+fn add_letter(edit word: Text, edit rng: random.Rng) {
+  word += if rng.below(4) == 0 { "a" } else { "b" }
+}
+
+fn letters_in(word: Text) -> F64 { F64(word.size) }
+
+fn word_status(word: Text) -> Status {
+  if word.contains("b") { :missed } else if word.size == 10 { :reached } else { :running }
+}
+
+test "examples with different numbers may pass through the same states" {
+  model = Model<Text> { start: "", step: add_letter, score: letters_in, status: word_status }
+  found = estimate(model, 1)
+
+  // The exact odds are 9.537e-7.
+  expect "{found.summary}" == "9.293e-7 with a standard error of 3.2e-8, from 20 repeats"
+  expect found.examples.size == 3
+  expect Set.of(found.examples.map(example => example.numbers)).size == 3
+  for example in found.examples {
+    expect model.replay(example.numbers) == List.filled_by(11, size => "a".repeat(size))
+  }
+}
+
+test "a seed's paths stay the same" {
+  paths = estimate(buffer(), 1).examples.map(example => example.numbers)
+  expect paths.map(numbers => (numbers.size, numbers[0], numbers[numbers.size - 1])) == [
+    (77, 7927446171207426315, 16818756066370381956),
+    (69, 14366021079993902095, 4442422328234408173),
+    (99, 7329584393320329174, 4722544776722384783),
+  ]
 }
 
 test "the number of examples doesn't change the estimate" {

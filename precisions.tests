@@ -86,6 +86,23 @@ test "a precision that's out of reach gets the most repeats, and is still answer
   expect "{found.summary}" == expected and not found.meets_precision
 }
 
+test "no trials are played if the fewest and the most repeats are equal" {
+  // The answer's repeats all stop within this limit, but one of the trials doesn't.
+  options = Options { max_steps: 350 }
+  expect "{estimate_to_precision(buffer(), 1, 0.5, options, max_repeats: 20).summary}"
+    == "9.218e-10 with a standard error of 3.2e-11, from 20 repeats"
+
+  expect estimate_to_precision(buffer(), 1, 0.5, options, max_repeats: 21) fails TooManySteps(e)
+    and e.limit == 350
+}
+
+test "the seeds -1 and 2^64 - 1 give the same answer to a precision" {
+  found = estimate_to_precision(buffer(top: 10), -1, 0.01)
+  expect estimate_to_precision(buffer(top: 10), (1 << 64) - 1, 0.01) == found
+  expect "{found.summary}" == "0.0009815 with a standard error of 0.00001, from 101 repeats"
+  expect not found.meets_precision
+}
+
 test "a start that's at the event meets any precision with the fewest repeats" {
   found = estimate_to_precision(Model { ..buffer(), start: 30 }, 1, each(0.0001, 5e-324))
   expect "{found.summary}" == "1 with a standard error of 0, from 20 repeats"
