@@ -3,22 +3,25 @@
 
 pub module
 
-part proofs/odds
-
 import parallel
 import random
 import ./courses { can_outlast, can_score_nan }
 import ./curves
 import ./examples
 import ./models { Goal }
+import ./options
 import ./precisions
-import ./rankings { Score }
-import ./runs { Leg, numbers_in }
-import ./splitting { Population, RunCount, ending_is_unique, is_at_least }
+import ./repeats {
+  Selection, does_not_rise, endings_agree, ends_as, examples_from, first_to_pass, play_repeats,
+  were_played,
+}
+import ./runs { numbers_in }
+import ./splitting
 import ./summaries
 
 pub type Model<State: Owned + Copy> = models.Model<State>
 pub type Status = models.Status
+pub type Options = options.Options
 pub type Example = examples.Example
 pub type Probability = summaries.Probability
 pub type Precision = precisions.Precision
@@ -38,17 +41,6 @@ pub type LevelIsNan = curves.LevelIsNan
 pub type TargetNotMet = curves.TargetNotMet
 pub type TargetUndecided = curves.TargetUndecided
 pub type TooUncertain = curves.TooUncertain
-
-pub data Options {
-  // The runs in each repeat. With more, each repeat is closer and less likely to die out.
-  runs: Size where it >= 2 = 1_000,
-  // It takes two repeats to have a spread.
-  repeats: Size where it >= 2 = 20,
-  // The most example paths to return.
-  examples: Size = 3,
-  // The most steps on a run's whole path, including those that it shares with its ancestors.
-  max_steps: Size where it >= 1 = 10_000_000,
-}
 
 pub data Estimate { summary: Summary, examples: List<Example> }
 
@@ -341,242 +333,6 @@ pub fn curve<State: Owned + Copy>(
   }
 }
 
-fn examples_from<State: Owned + Copy>(
-  outcomes: [Outcome],
-  model: Model<State>,
-  goal: Goal,
-  wanted: Size,
-) -> List<Example> {
-  claim result.size <= wanted
-  claim if wanted > 0 and outcomes.any(outcome => not outcome.paths.is_empty()) { result.size > 0 }
-  claim every example in result { model.leads_to(goal, example.numbers) }
-  claim every limit: Size {
-    if outcomes.all(outcome => outcome.has_examples(model, goal, wanted, limit)) {
-      every example in result { example.numbers.size <= limit }
-    }
-  }
-
-  paths = examples.take_turns(outcomes.map(outcome => outcome.paths), wanted)
-  paths.map(legs => examples.play_back(model, legs, goal))
-}
-
-// Which of a seed's repeats to play.
-type Selection = first(Size) | listed(List<Size>)
-
-fn Selection.size(self) -> Size {
-  match self {
-    :first(count) => count
-    :listed(indexes) => indexes.size
-  }
-}
-
-fn Selection.index(self, at: Size) -> Size {
-  match self {
-    :first(_) => at
-    :listed(indexes) => indexes[at]
-  }
-}
-
-// Returns the repeats that a level's examples come from. Each that passed it has a path, and
-// examples come from different repeats, so no more are needed than there are examples.
-fn first_to_pass(outcomes: [Outcome], at: Size, wanted: Size) -> Selection {
-  claim result.size() <= wanted
-  claim if wanted > 0 and outcomes.any(outcome => outcome.ending_at(at) is :reached(_)) {
-    result.size() > 0
-  }
-
-  claim every chosen in 0..result.size() {
-    result.index(chosen) < outcomes.size
-      and outcomes[result.index(chosen)].ending_at(at) is :reached(_)
-  }
-
-  var indexes = List<Size>()
-  for index, outcome in outcomes {
-    if indexes.size < wanted and outcome.ending_at(at) is :reached(_) { indexes.push(index) }
-  }
-
-  :listed(indexes)
-}
-
-// All that's kept of a repeat once its runs are gone.
-type Outcome {
-  // Its estimate for each level that it passed on the way to its goal.
-  passed: List<F64>,
-  // How it ended for its goal, and for any level that it didn't pass.
-  repeat: Repeat,
-  paths: List<List<Leg>>,
-}
-
-// Returns how it ended for the level at this position, where the goal comes last.
-fn Outcome.ending_at(self, at: Size) -> Repeat {
-  if @passed.get(at) is some(estimate) { :reached(estimate) } else { @repeat }
-}
-
-// A repeat's outcome, or else its failure.
-type Attempt = ended(Outcome) | score_is_nan | too_many_steps
-
-spec fn Outcome.has_examples<State: Owned + Copy>(
-  self,
-  model: Model<State>,
-  goal: Goal,
-  wanted: Size,
-  max_steps: Size,
-) -> Bool {
-  @paths.is_empty() == (wanted == 0 or @repeat is not :reached(_)) and every legs in @paths {
-    model.leads_to(goal, numbers_in(legs)) and numbers_in(legs).size <= max_steps
-  }
-}
-
-// Plays each repeat to the goal, by way of some lower levels, which have to be in order.
-fn play_repeats<State: Owned + Copy>(
-  model: Model<State>,
-  seed: i128,
-  options: Options,
-  selection: Selection,
-  goal: Goal,
-  levels: [Score] = [],
-) -> List<Outcome> {
-  // This isn't a `proved require`, which each importer's release would have to prove again.
-  spec are_in_order = lead_up_to(levels, goal)
-
-  claim if fails ScoreIsNan {} { can_score_nan(model) }
-  claim if fails TooManySteps { limit } and are_in_order {
-    limit == options.max_steps and can_outlast(model, limit)
-  }
-
-  claim if succeeds { result.size == selection.size() }
-  claim if succeeds and are_in_order {
-    every index, outcome in result {
-      outcome.has_endings(model, options, goal, levels, random.stream(seed, selection.index(index)))
-    }
-  }
-
-  claim if succeeds and are_in_order {
-    every outcome in result {
-      outcome.has_examples(model, goal, options.examples, options.max_steps)
-    }
-  }
-
-  var outcomes = List<Outcome>()
-  while outcomes.size < selection.size() {
-    done = outcomes.size
-    wanted = examples.turns_needed(outcomes.map(outcome => outcome.paths.size), options.examples)
-
-    // A proof can't follow a parallel pass that may fail, so the failure is passed on afterward.
-    played = parallel.filled_by(batch_size(done, selection.size() - done, wanted), at => {
-      rng = random.stream(seed, selection.index(done + at))
-      Attempt.ended(play_repeat(model, options, goal, levels, wanted, rng)) catch e {
-        match e {
-          ScoreIsNan(_) => :score_is_nan
-          TooManySteps(_) => :too_many_steps
-        }
-      }
-    })
-
-    for attempt in take played {
-      match take attempt {
-        :ended(outcome) => outcomes.push(outcome)
-        :score_is_nan => fail ScoreIsNan {}
-        :too_many_steps => fail TooManySteps { limit: options.max_steps }
-      }
-    }
-  }
-
-  outcomes
-}
-
-// Returns how many repeats to play together. A failure has to wait for the rest of its batch, so
-// the batches start small and double. Each repeat also has to keep all the paths that are wanted,
-// in case the others die out. While that's more than a few, they start smaller still, and each
-// one's paths let the next keep fewer. The sizes affect only time and memory.
-fn batch_size(done: Size, left: Size, wanted: Size) -> Size {
-  claim min(left, 1) <= result <= left
-
-  smallest = if wanted <= 4 { 256 } else { 32 }
-  min(max(done, smallest), left)
-}
-
-fn play_repeat<State: Owned + Copy>(
-  model: Model<State>,
-  options: Options,
-  goal: Goal,
-  levels: [Score],
-  wanted: Size,
-  take rng: random.Rng,
-) -> Outcome {
-  spec are_in_order = lead_up_to(levels, goal)
-
-  claim if fails ScoreIsNan {} { can_score_nan(model) }
-  claim if fails TooManySteps { .. } and are_in_order { can_outlast(model, options.max_steps) }
-  claim if succeeds and are_in_order { result.has_endings(model, options, goal, levels, old rng) }
-  claim if succeeds and are_in_order { result.has_examples(model, goal, wanted, options.max_steps) }
-
-  var population = Population.new(model, options.runs, options.max_steps, rng)
-  spec start = population
-  var passed = List<F64>()
-  for at, level in levels {
-    invariant passed.size == at and population.is_ready()
-    invariant if are_in_order {
-      population.is_sound(model) and population.is_short_of(model, goal_at(levels, goal, at))
-    }
-
-    invariant if are_in_order {
-      start.goes_through(population, model, goal_at(levels, goal, at))
-    }
-
-    invariant every done in 1..at { passed[done] <= passed[done - 1] }
-    invariant if passed.last() is some(last) { population.weight() <= last }
-    invariant if are_in_order {
-      every done in 0..at {
-        start.comes_to(model, :level(levels[done]), :reached(passed[done]))
-      }
-    }
-
-    repeat = population.play(model, :level(level))
-    :reached(estimate) = repeat else return Outcome { passed, repeat, paths: [] }
-    passed.push(estimate)
-  }
-
-  repeat = population.play(model, goal)
-  paths = population.paths(model, if repeat is :reached(_) { wanted } else { 0 }, goal)
-  Outcome { passed, repeat, paths }
-}
-
-// The level at this position, where the goal comes last.
-spec fn goal_at(levels: [Score], goal: Goal, at: Int) -> Goal {
-  if levels.get(at) is some(level) { :level(level) } else { goal }
-}
-
-spec fn lead_up_to(levels: [Score], goal: Goal) -> Bool {
-  every high in 0..levels.size + 1 {
-    every low in 0..high {
-      is_at_least(goal_at(levels, goal, high), goal_at(levels, goal, low))
-    }
-  }
-}
-
-spec fn Outcome.has_endings<State: Owned + Copy>(
-  self,
-  model: Model<State>,
-  options: Options,
-  goal: Goal,
-  levels: [Score],
-  rng: random.Rng,
-) -> Bool {
-  opaque
-  @passed.size <= levels.size
-    and (every at in 0..levels.size { does_not_rise(@ending_at(at), @ending_at(at + 1)) })
-    and ends_as(@repeat, model, options.runs, options.max_steps, goal, rng)
-    and every at in 0..levels.size {
-      ends_as(@ending_at(at), model, options.runs, options.max_steps, :level(levels[at]), rng)
-    }
-}
-
-// A repeat that doesn't reach a level counts as 0 for it.
-spec fn does_not_rise(lower: Repeat, higher: Repeat) -> Bool {
-  if higher is :reached(estimate) { lower is :reached(limit) and estimate <= limit }
-}
-
 spec fn is_point_of<State: Owned + Copy>(
   point: Point,
   model: Model<State>,
@@ -587,32 +343,4 @@ spec fn is_point_of<State: Owned + Copy>(
     and point.chance.repeats().size == options.repeats
     and not point.level.is_nan()
     and were_played(point.chance.repeats(), model, seed, options, :level(point.level))
-}
-
-// Whether these are the endings of repeats for the goal, each with its own stream of the seed.
-spec fn were_played<State: Owned + Copy>(
-  repeats: [Repeat],
-  model: Model<State>,
-  seed: i128,
-  options: Options,
-  goal: Goal,
-) -> Bool {
-  every index, repeat in repeats {
-    ends_as(repeat, model, options.runs, options.max_steps, goal, random.stream(seed, index))
-  }
-}
-
-spec fn ends_as<State: Owned + Copy>(
-  repeat: Repeat,
-  model: Model<State>,
-  size: RunCount,
-  max_steps: Size,
-  goal: Goal,
-  rng: random.Rng,
-) -> Bool {
-  opaque
-  Population.new(model, size, max_steps, rng) returns _
-    and if Population.new(model, size, max_steps, rng) returns start {
-      start.comes_to(model, goal, repeat)
-    }
 }

@@ -1,6 +1,8 @@
 import math
+import random
 import tasks
 import ./runs { numbers_of }
+import ./splitting { Population, RunCount }
 import ./samples { Chain, Small, buffer, chain_model, chain_odds, counter, ladder, no_limit, walk }
 
 // The gambler's ruin formula.

@@ -1,9 +1,9 @@
 // A lemma for the proof of a curve.
 
-part of odds
+part of repeats
 
 // A repeat has one ending for a goal, so `were_played` leaves no room for other levels to matter.
-proof fn endings_agree<State: Owned + Copy>(
+pub proof fn endings_agree<State: Owned + Copy>(
   a: Repeat,
   b: Repeat,
   model: Model<State>,
