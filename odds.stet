@@ -162,47 +162,10 @@ pub fn estimate_to_precision<State: Owned + Copy>(
   claim if fails TooManySteps { limit } { limit == options.max_steps and can_outlast(model, limit) }
 
   most = max_repeats else max(default_max_repeats, options.repeats)
-  repeats = choose_repeats(model, seed, precision, options, most)
+  repeats = precisions.choose_repeats(model, seed, precision, options, most)
   found = estimate(model, seed, Options { ..options, repeats })
   meets_precision = found.summary.standard_error <= precision * found.summary.probability
   PrecisionEstimate { summary: found.summary, examples: found.examples, meets_precision }
-}
-
-// The trials' streams of the seed start here. No list is longer, so no answer's repeats get to
-// them.
-const first_trial = 1 << 48
-
-// A trial's failure is passed on. If it were ignored, `max_steps` could change the answer.
-fn choose_repeats<State: Owned + Copy>(
-  model: Model<State>,
-  seed: i128,
-  precision: Precision,
-  options: Options,
-  most: Size,
-) -> Size {
-  claim if succeeds and options.repeats <= most { options.repeats <= result <= most }
-  claim if fails ScoreIsNan {} { can_score_nan(model) }
-  claim if fails TooManySteps { limit } { limit == options.max_steps and can_outlast(model, limit) }
-
-  // It never looks at a repeat that an answer could list.
-  claim before play_repeats(_, _, _, selection, _, _) {
-    every at in 0..selection.size() { selection.index(at) >= Size.max_items() }
-  }
-
-  fewest = options.repeats
-  if fewest == most { return most }
-
-  var trials = List<Repeat>()
-  loop {
-    more = precisions.more_trials(trials, precision, fewest, most)
-    if more == 0 {
-      return precisions.repeats_needed(trials, precision, fewest, most)
-    }
-
-    next = Selection.listed(List.filled_by(more, at => Size(first_trial + trials.size + at)))
-    outcomes = play_repeats(model, seed, Options { ..options, examples: 0 }, next, :event)
-    trials += outcomes.map(outcome => outcome.repeat)
-  }
 }
 
 // Estimates the probability that a run of the model passes each level, from one search. A run

@@ -3,6 +3,11 @@
 // The number comes from trials, which are repeats that the answer leaves out. Adding to the answer
 // until it looked precise would be quicker, but wrong on average: whether it stopped would depend
 // on whether its repeats had come out high or low.
+import ./courses { can_outlast, can_score_nan }
+import ./models { Model }
+import ./options { Options }
+import ./repeats { Selection, play_repeats }
+import ./runs { ScoreIsNan, TooManySteps }
 import ./splitting { Repeat }
 import ./summaries
 
@@ -21,6 +26,42 @@ const fewest_trials = 8
 // With few runs or a likely event, a handful of trials can all end alike by chance.
 const fewest_identical_trials = 32
 
+// The trials' streams of the seed start here. No list is longer, so no answer's repeats get to
+// them.
+const first_trial = 1 << 48
+
+// Plays trials, and returns how many repeats the answer should have. A trial's failure is passed
+// on, since `max_steps` could change the answer if it were ignored.
+pub fn choose_repeats<State: Owned + Copy>(
+  model: Model<State>,
+  seed: i128,
+  precision: Precision,
+  options: Options,
+  most: Size,
+) -> Size {
+  claim if succeeds and options.repeats <= most { options.repeats <= result <= most }
+  claim if fails ScoreIsNan {} { can_score_nan(model) }
+  claim if fails TooManySteps { limit } { limit == options.max_steps and can_outlast(model, limit) }
+
+  // It never looks at a repeat that an answer could list.
+  claim before play_repeats(_, _, _, selection, _, _) {
+    every at in 0..selection.size() { selection.index(at) >= Size.max_items() }
+  }
+
+  fewest = options.repeats
+  if fewest == most { return most }
+
+  var trials = List<Repeat>()
+  loop {
+    more = more_trials(trials, precision, fewest, most)
+    if more == 0 { return repeats_needed(trials, precision, fewest, most) }
+
+    next = Selection.listed(List.filled_by(more, at => Size(first_trial + trials.size + at)))
+    outcomes = play_repeats(model, seed, Options { ..options, examples: 0 }, next, :event)
+    trials += outcomes.map(outcome => outcome.repeat)
+  }
+}
+
 // Returns how many trials are always played. It can rise once the first of them have ended.
 fn opening_size(trials: [Repeat], fewest: Size, most: Size) -> Size {
   first = max(fewest, min(fewest_trials, most))
@@ -29,7 +70,7 @@ fn opening_size(trials: [Repeat], fewest: Size, most: Size) -> Size {
 }
 
 // Returns how many repeats the answer should have, going by how the trials ended.
-pub fn repeats_needed(trials: [Repeat], precision: Precision, fewest: Size, most: Size) -> Size {
+fn repeats_needed(trials: [Repeat], precision: Precision, fewest: Size, most: Size) -> Size {
   require trials.size >= 2, fewest <= most
 
   claim fewest <= result <= most
@@ -55,7 +96,7 @@ pub fn repeats_needed(trials: [Repeat], precision: Precision, fewest: Size, most
 
 // Returns how many more trials to play, which is 0 once there are as many as the answer needs. Too
 // few would often miss the rare, high repeats that make most of the spread.
-pub fn more_trials(trials: [Repeat], precision: Precision, fewest: Size, most: Size) -> Size {
+fn more_trials(trials: [Repeat], precision: Precision, fewest: Size, most: Size) -> Size {
   require 2 <= fewest <= most, trials.size <= most
 
   claim trials.size + result <= most

@@ -1,10 +1,7 @@
 import math
 import sim
 import tasks
-import ./models { Model }
-import ./odds {
-  NoEstimate, Options, ScoreIsNan, TooManySteps, TooSmall, estimate, estimate_to_precision,
-}
+import ./odds { NoEstimate, TooSmall, estimate, estimate_to_precision }
 import ./samples { Chain, Small, buffer, chain_model, counter, ladder, no_limit }
 
 // Trials of 1 and 3 units in turn, whose standard deviation is about half of their mean.
