@@ -48,41 +48,75 @@ pub fn choose_repeats<State: Owned + Copy>(
     every at in 0..selection.size() { selection.index(at) >= Size.max_items() }
   }
 
-  fewest = options.repeats
-  if fewest == most { return most }
-
   var trials = List<Repeat>()
   loop {
-    more = more_trials(trials, precision, fewest, most)
-    if more == 0 { return repeats_needed(trials, precision, fewest, most) }
-
-    next = Selection.listed(List.filled_by(more, at => Size(first_trial + trials.size + at)))
-    outcomes = play_repeats(model, seed, Options { ..options, examples: 0 }, next, :event)
-    trials += outcomes.map(outcome => outcome.repeat)
+    match decide(trials, precision, options.repeats, most) {
+      :stop(repeats) => return repeats
+      :play(more) => {
+        next = Selection.listed(List.filled_by(more, at => Size(first_trial + trials.size + at)))
+        outcomes = play_repeats(model, seed, Options { ..options, examples: 0 }, next, :event)
+        trials += outcomes.map(outcome => outcome.repeat)
+      }
+    }
   }
 }
 
-// Returns how many trials are always played. It can rise once the first of them have ended.
+type Decision =
+  // Play this many more trials, and decide again.
+  | play(Size)
+  // Play no more, and give the answer this many repeats.
+  | stop(Size)
+
+// Decides whether to go on with the trials, by how those so far have ended.
+fn decide(trials: [Repeat], precision: Precision, fewest: Size, most: Size) -> Decision {
+  require 2 <= fewest <= most, trials.size <= most
+
+  claim if result is :play(more) { more > 0 and fewest <= trials.size + more <= most }
+  claim if result is :stop(repeats) { fewest <= repeats <= most }
+  claim if result is :stop(repeats) and fewest < most { repeats <= trials.size }
+  claim if result is :stop(repeats) and not trials.any(trial => trial is :reached(_)) {
+    spec is_too_small = trials.first_items(opening_size(trials, fewest, most)).has(:too_small)
+    repeats == if is_too_small { fewest } else { most }
+  }
+
+  // There's nothing for trials to choose.
+  if fewest == most { return :stop(most) }
+
+  done = trials.size
+  opening = opening_size(trials, fewest, most)
+  if done < opening { return :play(opening - done) }
+  if should_give_up(trials[..opening]) { return :stop(fewest) }
+
+  // Fewer trials than the answer has repeats would often miss the rare, high ones that make most of
+  // the spread.
+  needed = repeats_needed(trials, precision, fewest, most)
+  if needed <= done { return :stop(needed) }
+
+  // One unusual trial can ask for far too many, so they double at most. They also go a little past
+  // what's needed, so as not to creep up on it a few at a time.
+  :play(min(min(done, needed - done + done / 4), most - done))
+}
+
+// Returns the number of opening trials, which are the least that are played if any are. It can rise
+// once the first of them have ended.
 fn opening_size(trials: [Repeat], fewest: Size, most: Size) -> Size {
   first = max(fewest, min(fewest_trials, most))
   are_alike = trials.size >= first and trials[..first].all(trial => trial == trials[0])
   if are_alike { max(first, min(fewest_identical_trials, most)) } else { first }
 }
 
-// Returns how many repeats the answer should have, going by how the trials ended.
+// Whether the opening trials suggest that the model has no event. A repeat that's too small plays
+// the most rounds, so going on to the most repeats could take hours to say so.
+fn should_give_up(opening: [Repeat]) -> Bool {
+  opening.has(:too_small) and not opening.any(trial => trial is :reached(_))
+}
+
+// Returns how many repeats the precision needs, going by how the trials ended.
 fn repeats_needed(trials: [Repeat], precision: Precision, fewest: Size, most: Size) -> Size {
   require trials.size >= 2, fewest <= most
 
   claim fewest <= result <= most
-  claim if not trials.any(trial => trial is :reached(_)) {
-    spec is_too_small = trials.first_items(opening_size(trials, fewest, most)).has(:too_small)
-    result == if is_too_small { fewest } else { most }
-  }
-
-  // The model may well have no event. A repeat that's too small plays the most rounds, so the most
-  // repeats could take hours to say so.
-  opening = trials.first_items(opening_size(trials, fewest, most))
-  if opening.has(:too_small) and not opening.any(trial => trial is :reached(_)) { return fewest }
+  claim if not trials.any(trial => trial is :reached(_)) { result == most }
 
   // A trial that was too small counts as 0. It's for the answer's own repeats to fail that way.
   counted = trials.map(trial => if trial is :too_small { Repeat.died_out(none) } else { trial })
@@ -92,24 +126,4 @@ fn repeats_needed(trials: [Repeat], precision: Precision, fewest: Size, most: Si
   lost = F64(summary.died_out()) / F64(trials.size)
   for_an_estimate = if lost > 0.0 { chance_of_no_estimate.ln() / lost.ln() } else { 0.0 }
   max(for_precision, for_an_estimate).ceil().to_int_clamped(fewest, most)
-}
-
-// Returns how many more trials to play, which is 0 once there are as many as the answer needs. Too
-// few would often miss the rare, high repeats that make most of the spread.
-fn more_trials(trials: [Repeat], precision: Precision, fewest: Size, most: Size) -> Size {
-  require 2 <= fewest <= most, trials.size <= most
-
-  claim trials.size + result <= most
-  claim trials.size + result >= fewest
-
-  done = trials.size
-  opening = opening_size(trials, fewest, most)
-  if done < opening { return opening - done }
-
-  needed = repeats_needed(trials, precision, fewest, most)
-  if needed <= done { return 0 }
-
-  // One unusual trial can ask for far too many, so they double at most. They also go a little past
-  // what's needed, so as not to creep up on it a few at a time.
-  min(min(done, needed - done + done / 4), most - done)
 }

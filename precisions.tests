@@ -29,9 +29,13 @@ test "trials that agree need only the fewest, for any precision" {
 
 test "if no trial reaches the event, the most are needed, unless an opening one is too small" {
   expect repeats_needed([:died_out(4.0), :died_out(none)], 1.0, 2, 500) == 500
-  expect repeats_needed([:died_out(4.0), :too_small], 1.0, 2, 500) == 2
-  expect repeats_needed(List.filled(31, Repeat.died_out(4.0)) + [:too_small], 1.0, 2, 500) == 2
-  expect repeats_needed(List.filled(32, Repeat.died_out(4.0)) + [:too_small], 1.0, 2, 500) == 500
+  expect not should_give_up([:died_out(4.0), :died_out(none)])
+  expect should_give_up([:died_out(4.0), :too_small])
+
+  died_out = List.filled(500, Repeat.died_out(4.0))
+  expect decide(died_out[..31] + [:too_small], 1.0, 2, 500) == :stop(2)
+  expect decide(died_out[..32] + [:too_small], 1.0, 2, 500) == :play(33)
+  expect decide(died_out[..32] + [:too_small] + died_out[33..], 1.0, 2, 500) == :stop(500)
 }
 
 test "a trial that was lost counts as 0, and a loose precision still gets enough for an estimate" {
@@ -44,21 +48,21 @@ test "a trial that was lost counts as 0, and a loose precision still gets enough
 }
 
 test "the first trials are as many as the fewest repeats, or 8 if that's allowed" {
-  expect more_trials([], 0.1, 20, 500) == 20
-  expect more_trials([], 0.1, 2, 500) == 8
-  expect more_trials([], 0.1, 2, 3) == 3
+  expect decide([], 0.1, 20, 500) == :play(20)
+  expect decide([], 0.1, 2, 500) == :play(8)
+  expect decide([], 0.1, 2, 3) == :play(3)
 }
 
 test "the trials double at most, until they're as many as the answer needs" {
-  expect more_trials(uneven(100), 0.01, 20, 10_000) == 100
-  expect more_trials(uneven(100), 0.01, 20, 130) == 30
-  expect more_trials(uneven(100), 0.05, 20, 10_000) == 32 + 25
-  expect more_trials(uneven(100), 0.1, 20, 10_000) == 0
+  expect decide(uneven(100), 0.01, 20, 10_000) == :play(100)
+  expect decide(uneven(100), 0.01, 20, 130) == :play(30)
+  expect decide(uneven(100), 0.05, 20, 10_000) == :play(32 + 25)
+  expect decide(uneven(100), 0.1, 20, 10_000) == :stop(33)
 }
 
 test "it takes 32 trials to show that there's no spread" {
-  expect more_trials(List.filled(8, Repeat.reached(1.0)), 0.1, 2, 500) == 24
-  expect more_trials(List.filled(32, Repeat.reached(1.0)), 0.1, 2, 500) == 0
+  expect decide(List.filled(8, Repeat.reached(1.0)), 0.1, 2, 500) == :play(24)
+  expect decide(List.filled(32, Repeat.reached(1.0)), 0.1, 2, 500) == :stop(2)
 }
 
 test "a precision that the fewest repeats plainly meet gets no more" {
@@ -309,12 +313,10 @@ test "a limit on steps fails the call or changes nothing, even if only a trial o
 fn trials_and_repeats(all: [Repeat], fewest: Size, most: Size) -> (Size, Size) {
   var played: Size = 0
   loop {
-    more = more_trials(all[..played], 0.1, fewest, most)
-    if more == 0 {
-      return (played, repeats_needed(all[..played], 0.1, fewest, most))
+    match decide(all[..played], 0.1, fewest, most) {
+      :play(more) => played += more
+      :stop(repeats) => return (played, repeats)
     }
-
-    played += more
   }
 }
 
@@ -340,6 +342,11 @@ test "with no sign of the event, trials stop early just when an opening one is t
   }
 
   (played, repeats) = trials_and_repeats(all, fewest, most)
+  if fewest == most {
+    expect (played, repeats) == (0, most)
+    return
+  }
+
   expect opening <= played <= most and fewest <= repeats <= played
   if all[..opening].has(:too_small) and not all[..opening].has(:reached(0.5)) {
     expect (played, repeats) == (opening, fewest)
