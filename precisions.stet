@@ -118,12 +118,14 @@ fn repeats_needed(trials: [Repeat], precision: Precision, fewest: Size, most: Si
   claim fewest <= result <= most
   claim if not trials.any(trial => trial is :reached(_)) { result == most }
 
-  // A trial that was too small counts as 0. It's for the answer's own repeats to fail that way.
-  counted = trials.map(trial => if trial is :too_small { Repeat.died_out(none) } else { trial })
-  summary = summaries.summarize(counted) catch _ { return most }
-  for_precision = margin * (summary.spread / summary.probability / precision).powi(2)
+  reached = trials.count(trial => trial is :reached(_))
+  if reached == 0 { return most }
 
-  lost = F64(summary.died_out()) / F64(trials.size)
+  // A trial that was too small just counts as 0, since only the answer's repeats can fail that way.
+  average = summaries.average(trials)
+  for_precision = margin * (average.spread / average.mean / precision).powi(2)
+
+  lost = F64(trials.size - reached) / F64(trials.size)
   for_an_estimate = if lost > 0.0 { chance_of_no_estimate.ln() / lost.ln() } else { 0.0 }
   max(for_precision, for_an_estimate).ceil().to_int_clamped(fewest, most)
 }

@@ -50,6 +50,17 @@ pub fn summarize(take repeats: List<Repeat>) -> Summary fails NoEstimate | TooSm
     fail NoEstimate { repeats }
   }
 
+  Average { mean, spread, standard_error } = average(repeats)
+  if has_too_small and mean < smallest_safe_mean { fail TooSmall { repeats } }
+  Summary { probability: Probability(mean), spread, standard_error, repeats }
+}
+
+pub data Average { mean: F64, spread: F64, standard_error: F64 }
+
+// Averages the repeats' estimates. One that died out or was too small counts as 0.
+pub fn average(repeats: [Repeat]) -> Average {
+  require repeats.size >= 2, repeats.any(repeat => repeat is :reached(_))
+
   // The square of an estimate below 1e-162 is 0 in an F64, so they're scaled up first.
   estimates = repeats.map(repeat => if repeat is :reached(estimate) { estimate } else { 0.0 })
   largest = estimates.max_by(estimate => estimate) else panic("there are repeats")
@@ -57,14 +68,11 @@ pub fn summarize(take repeats: List<Repeat>) -> Summary fails NoEstimate | TooSm
 
   count = F64(repeats.size)
   mean = math.exact_sum(scaled) / count
-  if has_too_small and mean * largest < smallest_safe_mean { fail TooSmall { repeats } }
-
   deviation = (math.sum_of(scaled, x => (x - mean) * (x - mean)) / (count - 1.0)).sqrt()
-  Summary {
-    probability: Probability(mean * largest),
+  Average {
+    mean: mean * largest,
     spread: deviation * largest,
     standard_error: deviation / count.sqrt() * largest,
-    repeats,
   }
 }
 
