@@ -67,36 +67,36 @@ pub spec fn Course.outlasts<State: Owned + Copy>(self, model: Model<State>, step
   every at in 0..steps + 1 { model.status(@state(model, at)) == :running }
 }
 
-// Whether each state before this many steps is still running, with a score not beyond the level.
+// Whether each state before this many steps is still running, and isn't beyond the threshold.
 pub spec fn Course.stays_within<State: Owned + Copy>(
   self,
   model: Model<State>,
-  level: Progress,
+  threshold: Progress,
   steps: Int,
 ) -> Bool {
   every at in 0..steps {
-    @progress(model, at) is :scored(_) and not level.is_behind(@progress(model, at))
+    @progress(model, at) is :scored(_) and not threshold.is_behind(@progress(model, at))
   }
 }
 
-// Whether the run gets beyond the level at this step, and not before.
+// Whether the run gets beyond the threshold at this step, and not before.
 pub spec fn Course.first_beats<State: Owned + Copy>(
   self,
   model: Model<State>,
-  level: Progress,
+  threshold: Progress,
   steps: Int,
 ) -> Bool {
-  @stays_within(model, level, steps) and level.is_behind(@progress(model, steps))
+  @stays_within(model, threshold, steps) and threshold.is_behind(@progress(model, steps))
 }
 
-// Whether it shares its parent's numbers up to the parent's first state beyond the level.
+// Whether it shares its parent's numbers up to the parent's first state beyond the threshold.
 pub spec fn Course.branches_from<State: Owned + Copy>(
   self,
   parent: Course,
   model: Model<State>,
-  level: Progress,
+  threshold: Progress,
 ) -> Bool {
-  @shared == parent.numbers(@shared.size) and parent.first_beats(model, level, @shared.size)
+  @shared == parent.numbers(@shared.size) and parent.first_beats(model, threshold, @shared.size)
 }
 
 // Whether each state before this many steps is still running, and doesn't pass the goal.

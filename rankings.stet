@@ -75,22 +75,22 @@ pub fn Ranking.drop_worst(edit self) -> List<Entry> {
   claim identical(@weight, old @weight * (F64(before.size - result.size) / F64(before.size)))
   claim @weight <= old @weight
 
-  level = @worst()
+  threshold = @worst()
   total = @heap.size
   var dropped = List<Entry>()
-  while @heap.peek() is some(next) and next.best == level {
+  while @heap.peek() is some(next) and next.best == threshold {
     invariant is_heap(@heap.items(), is_worse)
     invariant is_permutation(@heap.items() + dropped, before)
-    invariant every entry in @heap.items() { not entry.best.is_behind(level) }
+    invariant every entry in @heap.items() { not entry.best.is_behind(threshold) }
 
     dropped.push(next)
     @heap.pop(is_worse)
   }
 
   proof heap_root_is_minimum(@heap.items(), is_worse)
-  prove every entry in @heap.items() { level.is_behind(entry.best) }
-  prove @heap.items().count(entry => entry.best == level) == 0
-  prove dropped.count(entry => entry.best == level) == dropped.size
+  prove every entry in @heap.items() { threshold.is_behind(entry.best) }
+  prove @heap.items().count(entry => entry.best == threshold) == 0
+  prove dropped.count(entry => entry.best == threshold) == dropped.size
   proof shares_never_add(@weight, total - dropped.size, total)
   @weight *= F64(total - dropped.size) / F64(total)
   dropped

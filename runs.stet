@@ -1,9 +1,10 @@
 // One random run, and how to branch from it.
 //
 // A run doesn't store its path. It stores one state on it, its checkpoint, and the generator that
-// gives the rest. The level that runs have to beat only rises, so no branch ever starts before the
-// checkpoint, which moves forward as branches need it. So a long path takes no more memory than a
-// short one, and the search takes each step at most twice.
+// gives the rest. A branch starts beyond its round's threshold, which is the worst progress in that
+// round. That only rises, so no branch ever starts before the checkpoint, which moves forward as
+// branches need it. So a long path takes no more memory than a short one, and the search takes each
+// step at most twice.
 import random
 import ./courses {
   Course, Steps, can_score_nan, earlier_numbers_stay, generator, progress_of, scores_nan,
@@ -95,34 +96,36 @@ pub fn Run.best(self, model: Model<State>, max_steps: Size) -> Progress {
   best
 }
 
-// Returns a run that follows this one up to its first state beyond the level, and from there has
-// random numbers of its own. This run has to get beyond the level, and the level can't be lower
+// Returns a run that follows this one up to its first state beyond the threshold, and from there
+// has random numbers of its own. This run has to get beyond the threshold, which can't be lower
 // than that of an earlier call.
 //
 // Branching any later, such as from the best state, would make the estimate too high.
-pub fn Run.branch(edit self, model: Model<State>, level: Progress, seed: u64) -> Run<State> {
+pub fn Run.branch(edit self, model: Model<State>, threshold: Progress, seed: u64) -> Run<State> {
   spec course = (old self).course()
-  spec is_sound = (old self).can_branch(model, level)
+  spec is_sound = (old self).can_branch(model, threshold)
 
   claim if fails { can_score_nan(model) }
-  claim if succeeds { level.is_behind(progress(model, result.checkpoint)) }
+  claim if succeeds { threshold.is_behind(progress(model, result.checkpoint)) }
   claim @course() == course
   claim if succeeds and is_sound {
-    result.course().branches_from(course, model, level) and result.course().seed == seed
+    result.course().branches_from(course, model, threshold) and result.course().seed == seed
   }
 
   claim if succeeds and is_sound { course.outlasts(model, result.position() - 1) }
   claim if succeeds and is_sound {
-    @can_branch(model, level) and result.can_branch(model, level) and result.is_at_record(model)
+    @can_branch(model, threshold)
+      and result.can_branch(model, threshold)
+      and result.is_at_record(model)
   }
 
   loop {
-    invariant if is_sound { @can_branch(model, level) }
+    invariant if is_sound { @can_branch(model, threshold) }
 
     now = progress(model, @checkpoint)
-    if level.is_behind(now) { break }
+    if threshold.is_behind(now) { break }
     if now is not :scored(_) {
-      panic("a run that was branched from never got beyond the level")
+      panic("a run that was branched from never got beyond the threshold")
     }
 
     @advance(model)
@@ -131,7 +134,7 @@ pub fn Run.branch(edit self, model: Model<State>, level: Progress, seed: u64) ->
   child = Run { ..Run.new(@checkpoint, seed), inherited: @legs(), inherited_steps: @steps() }
   prove child.position() == @position()
   prove every at in 0..@position() + 1 { child.course().numbers(at) == course.numbers(at) }
-  prove if is_sound { child.course().first_beats(model, level, @position()) }
+  prove if is_sound { child.course().first_beats(model, threshold, @position()) }
   child
 }
 
@@ -208,9 +211,9 @@ pub spec fn Run.is_on_course(self, model: Model<State>) -> Bool {
     and @inherited_steps == numbers_in(@inherited).size
 }
 
-// Whether the checkpoint hasn't gone past the run's first state beyond the level.
-pub spec fn Run.can_branch(self, model: Model<State>, level: Progress) -> Bool {
-  @is_on_course(model) and @course().stays_within(model, level, @position())
+// Whether the checkpoint hasn't gone past the run's first state beyond the threshold.
+pub spec fn Run.can_branch(self, model: Model<State>, threshold: Progress) -> Bool {
+  @is_on_course(model) and @course().stays_within(model, threshold, @position())
 }
 
 // Whether the checkpoint hasn't gone past the run's first state that passes the goal.

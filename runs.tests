@@ -13,13 +13,13 @@ test "a run's best progress is that of its whole path" (seed: u64) {
   expect run.best(model, no_limit) == if highest == 6 { :reached } else { :scored(F64(highest)) }
 }
 
-test "a branch starts at its parent's first state beyond the level" (seed: u64) {
+test "a branch starts at its parent's first state beyond the threshold" (seed: u64) {
   model = walk(0.7, 12)
   var rng = random.new(seed), run = Run.new(model.start, rng.next())
-  for level in 0..12 {
+  for threshold in 0..12 {
     path = path_of(run, model)
-    first = path.find_where(position => position > level) else break
-    child = run.branch(model, :scored(F64(level)), rng.next())
+    first = path.find_where(position => position > threshold) else break
+    child = run.branch(model, :scored(F64(threshold)), rng.next())
 
     expect model.replay(numbers_of(child.legs())) == path[..first + 1]
     expect child.checkpoint == path[first]

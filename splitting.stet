@@ -1,6 +1,9 @@
 // One repeat of adaptive multilevel splitting. Bréhier, Gazeau, Goudenège, Lelièvre and Rousset
 // (2016) show that its estimate is unbiased for any score and any number of runs, given the
 // handling of ties, branches and dying out that's used here.
+//
+// A round's threshold is the worst progress among its runs, and only those that get beyond it
+// survive. A level is always one that the user asked about.
 
 part proofs/splitting
 
@@ -164,41 +167,41 @@ fn Population.play_round(edit self, model: Model<State>) -> Repeat? {
     identical(@ranking.weight, old @ranking.weight * (F64(survivors) / F64(before.size)))
   }
 
-  level = @ranking.worst()
-  proof if was_sound and all_tied { tied_entries_are_tied_paths(self, model, level) }
-  proof if was_sound { level_can_rise(@runs, model, level, :reached) }
+  threshold = @ranking.worst()
+  proof if was_sound and all_tied { tied_entries_are_tied_paths(self, model, threshold) }
+  proof if was_sound { threshold_can_rise(@runs, model, threshold, :reached) }
   proof if was_sound { ranking_decides_passing(self, model, :event) }
-  if level is :reached { return :reached(@ranking.weight) }
+  if threshold is :reached { return :reached(@ranking.weight) }
 
   dropped = @ranking.drop_worst()
   spec survivors = @ranking.entries()
   proof if was_sound { dropping_loses_nothing(old self, model, survivors, dropped) }
 
   if @ranking.entries().is_empty() {
-    return :died_out(if level is :scored(score) { score } else { none })
+    return :died_out(if threshold is :scored(score) { score } else { none })
   }
 
   if @ranking.weight < F64.smallest_normal() { return :too_small }
 
-  @refill(model, level, dropped)
+  @refill(model, threshold, dropped)
 
   prove every entry in dropped {
     if was_sound {
-      has_parent(@runs[entry.run], before, old @runs, model, level)
+      has_parent(@runs[entry.run], before, old @runs, model, threshold)
     }
   }
 
   none
 }
 
-// Puts a branch from a survivor in the place of each run that was dropped at this level.
-fn Population.refill(edit self, model: Model<State>, level: Progress, dropped: [Entry]) {
+// Puts a branch from a survivor in the place of each run that was dropped at this threshold.
+fn Population.refill(edit self, model: Model<State>, threshold: Progress, dropped: [Entry]) {
   spec parents = (old @ranking).entries()
   spec was_sound = ranks_each_once(parents + dropped, old @runs.size)
     and are_true_scores(parents, old @runs, model)
-    and (every parent in parents { level.is_behind(parent.best) })
+    and (every parent in parents { threshold.is_behind(parent.best) })
     and all_stop_within(old @runs, model, old @max_steps)
-    and every run in old @runs { run.can_branch(model, level) }
+    and every run in old @runs { run.can_branch(model, threshold) }
 
   claim if fails ScoreIsNan {} { can_score_nan(model) }
   claim if fails TooManySteps { .. } and was_sound { can_outlast(model, @max_steps) }
@@ -208,17 +211,17 @@ fn Population.refill(edit self, model: Model<State>, level: Progress, dropped: [
   claim if succeeds and was_sound { are_true_scores(@ranking.entries(), @runs, model) }
   claim if succeeds and was_sound { all_stop_within(@runs, model, @max_steps) }
   claim if succeeds and was_sound {
-    every run in @runs { run.can_branch(model, level) }
+    every run in @runs { run.can_branch(model, threshold) }
   }
 
   claim if succeeds and was_sound {
-    every entry in @ranking.entries() { level.is_behind(entry.best) }
+    every entry in @ranking.entries() { threshold.is_behind(entry.best) }
   }
 
   claim if succeeds and was_sound { keeps_courses(parents, old @runs, @runs) }
   claim if succeeds and was_sound {
     every entry in dropped {
-      has_parent(@runs[entry.run], parents, old @runs, model, level)
+      has_parent(@runs[entry.run], parents, old @runs, model, threshold)
     }
   }
 
@@ -229,24 +232,24 @@ fn Population.refill(edit self, model: Model<State>, level: Progress, dropped: [
     invariant branches.size == done and every at in 0..done { branches[at].run == dropped[at].run }
     invariant if was_sound { keeps_courses(parents, old @runs, @runs) }
     invariant if was_sound {
-      every run in @runs { run.can_branch(model, level) }
+      every run in @runs { run.can_branch(model, threshold) }
     }
 
     // A branch is played to its end, under the limit, before it takes a run's place.
     invariant if was_sound { all_stop_within(@runs, model, @max_steps) }
     invariant if was_sound { are_true_scores(branches, @runs, model) }
     invariant if was_sound {
-      every branch in branches { level.is_behind(branch.best) }
+      every branch in branches { threshold.is_behind(branch.best) }
     }
 
     invariant if was_sound {
       every at in 0..done {
-        has_parent(@runs[dropped[at].run], parents, old @runs, model, level)
+        has_parent(@runs[dropped[at].run], parents, old @runs, model, threshold)
       }
     }
 
     parent = survivors[@rng.below(survivors.size)].run
-    branch = @runs[parent].branch(model, level, @rng.next())
+    branch = @runs[parent].branch(model, threshold, @rng.next())
     prove if was_sound { branch.position() <= @max_steps }
     branches.push(Entry { run: entry.run, best: branch.best(model, @max_steps) })
     @runs[entry.run] = branch
@@ -431,11 +434,11 @@ spec fn has_parent<State: Owned + Copy>(
   parents: [Entry],
   runs: [Run<State>],
   model: Model<State>,
-  level: Progress,
+  threshold: Progress,
 ) -> Bool {
   any parent in parents {
-    level.is_behind(parent.best)
+    threshold.is_behind(parent.best)
       and parent.run < runs.size
-      and run.course().branches_from(runs[parent.run].course(), model, level)
+      and run.course().branches_from(runs[parent.run].course(), model, threshold)
   }
 }

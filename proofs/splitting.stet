@@ -26,21 +26,23 @@ proof fn dropping_loses_nothing<State: Owned + Copy>(
 proof fn tied_entries_are_tied_paths<State: Owned + Copy>(
   population: Population<State>,
   model: Model<State>,
-  level: Progress,
+  threshold: Progress,
 ) {
   spec entries = population.ranking.entries()
 
-  require population.is_sound(model), every entry in entries { entry.best == level }
+  require population.is_sound(model), every entry in entries { entry.best == threshold }
 
-  claim every run in population.runs { run.course().has_best(model, level) }
-  claim if level is :missed { model.status(model.start) == :missed }
+  claim every run in population.runs { run.course().has_best(model, threshold) }
+  claim if threshold is :missed { model.status(model.start) == :missed }
 
   pigeonhole_in_range(entries, entry => entry.run, 0, population.runs.size)
-  prove every entry in entries { population.runs[entry.run].course().has_best(model, level) } by {
-    equal_bests(population.runs[entry.run].course(), model, entry.best, level)
+  prove every entry in entries {
+    population.runs[entry.run].course().has_best(model, threshold)
+  } by {
+    equal_bests(population.runs[entry.run].course(), model, entry.best, threshold)
   }
 
-  equal_bests(population.runs[0].course(), model, level, level)
+  equal_bests(population.runs[0].course(), model, threshold, threshold)
 }
 
 // Two scores can be equal without being identical, as 0 and -0 are.
@@ -56,7 +58,7 @@ proof fn equal_bests<State: Owned + Copy>(
   claim if b is :missed { model.status(model.start) == :missed }
 }
 
-proof fn level_can_rise<State: Owned + Copy>(
+proof fn threshold_can_rise<State: Owned + Copy>(
   runs: [Run<State>],
   model: Model<State>,
   low: Progress,
@@ -98,10 +100,11 @@ proof fn ranking_decides_passing<State: Owned + Copy>(
 proof fn checkpoints_stay_short<State: Owned + Copy>(
   runs: [Run<State>],
   model: Model<State>,
-  level: Progress,
+  threshold: Progress,
   goal: Goal,
 ) {
-  require level.is_behind(progress_for(goal)), every run in runs { run.can_branch(model, level) }
+  require threshold.is_behind(progress_for(goal)),
+    every run in runs { run.can_branch(model, threshold) }
 
   claim every run in runs { run.is_short_of(model, goal) }
 }
