@@ -140,7 +140,7 @@ pub fn Run.branch(edit self, model: Model<State>, threshold: Progress, seed: u64
 
 // Returns the legs of the run's path up to its first state that passes the goal, or else to its
 // end. The checkpoint can't be beyond that state.
-pub fn Run.finish(take self, model: Model<State>, goal: Goal = :event) -> List<Leg> {
+pub fn Run.path_toward(take self, model: Model<State>, goal: Goal) -> List<Leg> {
   spec course = (old self).course()
   spec has_passed = (old self).has_passed(model, goal)
 

@@ -1,7 +1,7 @@
 import ./samples { no_limit, walk }
 
 fn path_of(run: Run<Int>, model: Model<Int>) -> List<Int> {
-  model.replay(numbers_of(run.finish(model)))
+  model.replay(numbers_of(run.path_toward(model, :event)))
 }
 
 test "a run's best progress is that of its whole path" (seed: u64) {

@@ -286,7 +286,7 @@ pub fn Population.paths(
   var paths = Set<List<Leg>>()
   for run in @runs {
     if paths.size == wanted { break }
-    paths.add(run.finish(model, goal))
+    paths.add(run.path_toward(model, goal))
   }
 
   paths.keys()

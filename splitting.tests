@@ -79,7 +79,9 @@ test "an estimate is too small just when it's below 2.2e-308" {
 }
 
 // The plain view of a run: its whole path, from the start.
-fn plain_numbers(run: Run<Int>, model: Model<Int>) -> List<u64> { numbers_of(run.finish(model)) }
+fn plain_numbers(run: Run<Int>, model: Model<Int>) -> List<u64> {
+  numbers_of(run.path_toward(model, :event))
+}
 
 fn plain_path(run: Run<Int>, model: Model<Int>) -> List<Int> {
   model.replay(plain_numbers(run, model))
