@@ -88,10 +88,6 @@ internal spec fn Model.runs_through(self, numbers: [u64]) -> Bool {
   every steps in 0..numbers.size { @status(@end_of(numbers[..steps])) == :running }
 }
 
-internal spec fn Model.leads_to_event(self, numbers: [u64]) -> Bool {
-  @runs_through(numbers) and @status(@end_of(numbers)) == :reached
-}
-
 // Whether the numbers replay to the goal, which they pass at their last state and no earlier.
 internal spec fn Model.leads_to(self, goal: Goal, numbers: [u64]) -> Bool {
   @runs_through(numbers)

@@ -61,7 +61,7 @@ pub fn estimate<State: Owned + Copy>(
   claim if succeeds { result.summary.repeats.size == options.repeats }
   claim if succeeds { result.summary.repeats.any(repeat => repeat is :reached(_)) }
   claim if succeeds {
-    every example in result.examples { model.leads_to_event(example.numbers) }
+    every example in result.examples { model.leads_to(:event, example.numbers) }
   }
 
   claim if succeeds {
@@ -73,7 +73,7 @@ pub fn estimate<State: Owned + Copy>(
   }
 
   // The search's own records are right, before they're checked.
-  claim before examples.play_back(_, legs, _) { model.leads_to_event(numbers_in(legs)) }
+  claim before examples.play_back(_, legs, _) { model.leads_to(:event, numbers_in(legs)) }
 
   // What's reported, with or without an estimate, is how the repeats really ended.
   claim if succeeds {
