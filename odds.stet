@@ -12,8 +12,7 @@ import ./models { Goal }
 import ./options
 import ./precisions
 import ./repeats {
-  Selection, does_not_rise, endings_agree, ends_as, examples_from, first_to_pass, play_repeats,
-  were_played,
+  does_not_rise, endings_agree, ends_as, examples_from, first_to_pass, play_repeats, were_played,
 }
 import ./runs { numbers_in }
 import ./splitting
@@ -105,8 +104,8 @@ pub fn estimate<State: Owned + Copy>(
     summaries.summarize(result.summary.repeats) returns summed and identical(summed, result.summary)
   }
 
-  outcomes = play_repeats(model, seed, options, :first(options.repeats), :event)
-  summary = summaries.summarize(outcomes.map(outcome => outcome.repeat))
+  outcomes = play_repeats(model, seed, options, :first(options.repeats), [:event])
+  summary = summaries.summarize(outcomes.map(outcome => outcome.ending))
   Estimate { summary, examples: examples_from(outcomes, model, :event, options.examples) }
 }
 
@@ -222,10 +221,8 @@ pub fn curve<State: Owned + Copy>(
   claim before examples.play_back(_, legs, goal) { model.leads_to(goal, numbers_in(legs)) }
 
   ordered = curves.in_order(levels)
-  highest = ordered.size - 1
-  all = Selection.first(options.repeats)
-  var outcomes =
-    play_repeats(model, seed, options, all, :level(ordered[highest]), ordered[..highest])
+  goals = ordered.map(level => Goal.level(level))
+  var outcomes = play_repeats(model, seed, options, :first(options.repeats), goals)
 
   points = parallel.filled_by(ordered.size, at => {
     chance = curves.chance_from(outcomes.map(outcome => outcome.ending_at(at)))
@@ -266,17 +263,17 @@ pub fn curve<State: Owned + Copy>(
 
   // The repeats kept paths only for the highest level, since any other's would cost time or memory
   // for every level. So if that has no probability, a few of them are played again.
-  goal = Goal.level(ordered[shown])
+  goal = goals[shown]
   prove any outcome in outcomes { outcome.ending_at(shown) is :reached(_) }
-  if shown < highest {
+  if shown < goals.size - 1 {
     again = first_to_pass(outcomes, shown, options.examples)
     spec earlier = outcomes
-    outcomes = play_repeats(model, seed, options, again, goal)
+    outcomes = play_repeats(model, seed, options, again, [goal])
     proof if again.size() > 0 {
       spec index = again.index(0)
       endings_agree(
         earlier[index].ending_at(shown),
-        outcomes[0].repeat,
+        outcomes[0].ending,
         model,
         options,
         goal,
@@ -286,7 +283,7 @@ pub fn curve<State: Owned + Copy>(
   }
 
   prove if options.examples > 0 {
-    any outcome in outcomes { outcome.repeat is :reached(_) }
+    any outcome in outcomes { outcome.ending is :reached(_) }
   }
 
   Curve {

@@ -311,7 +311,7 @@ test "the number of examples doesn't change the estimate" {
 
 // Returns how many paths are in memory once the repeats have been played.
 fn paths_held(model: Model<Int>, seed: u64, options: Options) -> Int {
-  play_repeats(model, seed, options, :first(options.repeats), :event)
+  play_repeats(model, seed, options, :first(options.repeats), [:event])
     .sum(outcome => outcome.paths.size)
 }
 

@@ -44,7 +44,7 @@ pub fn choose_repeats<State: Owned + Copy>(
   claim if fails TooManySteps { limit } { limit == options.max_steps and can_outlast(model, limit) }
 
   // It never looks at a repeat that an answer could list.
-  claim before play_repeats(_, _, _, selection, _, _) {
+  claim before play_repeats(_, _, _, selection, _) {
     every at in 0..selection.size() { selection.index(at) >= Size.max_items() }
   }
 
@@ -54,8 +54,8 @@ pub fn choose_repeats<State: Owned + Copy>(
       :stop(repeats) => return repeats
       :play(more) => {
         next = Selection.listed(List.filled_by(more, at => Size(first_trial + trials.size + at)))
-        outcomes = play_repeats(model, seed, Options { ..options, examples: 0 }, next, :event)
-        trials += outcomes.map(outcome => outcome.repeat)
+        outcomes = play_repeats(model, seed, Options { ..options, examples: 0 }, next, [:event])
+        trials += outcomes.map(outcome => outcome.ending)
       }
     }
   }

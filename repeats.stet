@@ -9,7 +9,6 @@ import ./courses { can_outlast, can_score_nan }
 import ./examples { Example }
 import ./models { Goal, Model }
 import ./options { Options }
-import ./rankings { Score }
 import ./runs { Leg, ScoreIsNan, TooManySteps, numbers_in }
 import ./splitting { Population, Repeat, RunCount, ending_is_unique, is_at_least }
 
@@ -32,32 +31,34 @@ pub fn Selection.index(self, at: Size) -> Size {
 
 // All that's kept of a repeat once its runs are gone.
 pub type Outcome {
-  // Its estimate for each level that it passed on the way to its goal.
+  // Its estimate for each goal that it passed on the way to the highest.
   passed: List<F64>,
-  // How it ended for its goal, and for any level that it didn't pass.
-  pub repeat: Repeat,
+  // How it ended for the highest goal, and for any other that it didn't pass.
+  pub ending: Repeat,
+  // Some of its runs' paths to the highest goal, if it passed that.
   pub paths: List<List<Leg>>,
 }
 
-// Returns how it ended for the level at this position, where the goal comes last.
+// Returns how it ended for the goal at this position.
 pub fn Outcome.ending_at(self, at: Size) -> Repeat {
-  if @passed.get(at) is some(estimate) { :reached(estimate) } else { @repeat }
+  if @passed.get(at) is some(estimate) { :reached(estimate) } else { @ending }
 }
 
 // A repeat's outcome, or else its failure.
 type Attempt = ended(Outcome) | score_is_nan | too_many_steps
 
-// Plays each repeat to the goal, by way of some lower levels, which have to be in order.
+// Plays each repeat to one goal after another. They have to be in order, lowest first.
 pub fn play_repeats<State: Owned + Copy>(
   model: Model<State>,
   seed: i128,
   options: Options,
   selection: Selection,
-  goal: Goal,
-  levels: [Score] = [],
+  goals: [Goal],
 ) -> List<Outcome> {
+  require not goals.is_empty()
+
   // This isn't a `proved require`, which each importer's release would have to prove again.
-  spec are_in_order = lead_up_to(levels, goal)
+  spec are_in_order = never_fall(goals)
 
   claim if fails ScoreIsNan {} { can_score_nan(model) }
   claim if fails TooManySteps { limit } and are_in_order {
@@ -67,13 +68,13 @@ pub fn play_repeats<State: Owned + Copy>(
   claim if succeeds { result.size == selection.size() }
   claim if succeeds and are_in_order {
     every index, outcome in result {
-      outcome.has_endings(model, options, goal, levels, random.stream(seed, selection.index(index)))
+      outcome.has_endings(model, options, goals, random.stream(seed, selection.index(index)))
     }
   }
 
   claim if succeeds and are_in_order {
     every outcome in result {
-      outcome.has_examples(model, goal, options.examples, options.max_steps)
+      outcome.has_examples(model, goals[goals.size - 1], options.examples, options.max_steps)
     }
   }
 
@@ -85,7 +86,7 @@ pub fn play_repeats<State: Owned + Copy>(
     // A proof can't follow a parallel pass that may fail, so the failure is passed on afterward.
     played = parallel.filled_by(batch_size(done, selection.size() - done, wanted), at => {
       rng = random.stream(seed, selection.index(done + at))
-      Attempt.ended(play_repeat(model, options, goal, levels, wanted, rng)) catch e {
+      Attempt.ended(play_repeat(model, options, goals, wanted, rng)) catch e {
         match e {
           ScoreIsNan(_) => :score_is_nan
           TooManySteps(_) => :too_many_steps
@@ -119,47 +120,46 @@ fn batch_size(done: Size, left: Size, wanted: Size) -> Size {
 fn play_repeat<State: Owned + Copy>(
   model: Model<State>,
   options: Options,
-  goal: Goal,
-  levels: [Score],
+  goals: [Goal],
   wanted: Size,
   take rng: random.Rng,
 ) -> Outcome {
-  spec are_in_order = lead_up_to(levels, goal)
+  require not goals.is_empty()
+
+  spec are_in_order = never_fall(goals)
 
   claim if fails ScoreIsNan {} { can_score_nan(model) }
   claim if fails TooManySteps { .. } and are_in_order { can_outlast(model, options.max_steps) }
-  claim if succeeds and are_in_order { result.has_endings(model, options, goal, levels, old rng) }
-  claim if succeeds and are_in_order { result.has_examples(model, goal, wanted, options.max_steps) }
+  claim if succeeds and are_in_order { result.has_endings(model, options, goals, old rng) }
+  claim if succeeds and are_in_order {
+    result.has_examples(model, goals[goals.size - 1], wanted, options.max_steps)
+  }
 
   var population = Population.new(model, options.runs, options.max_steps, rng)
   spec start = population
   var passed = List<F64>()
-  for at, level in levels {
-    invariant passed.size == at and population.is_ready()
+  loop {
+    invariant passed.size < goals.size and population.is_ready()
     invariant if are_in_order {
-      population.is_sound(model) and population.is_short_of(model, goal_at(levels, goal, at))
+      population.is_sound(model) and population.is_short_of(model, goals[passed.size])
     }
 
-    invariant if are_in_order {
-      start.goes_through(population, model, goal_at(levels, goal, at))
-    }
-
-    invariant every done in 1..at { passed[done] <= passed[done - 1] }
+    invariant if are_in_order { start.goes_through(population, model, goals[passed.size]) }
+    invariant every done in 1..passed.size { passed[done] <= passed[done - 1] }
     invariant if passed.last() is some(last) { population.weight() <= last }
     invariant if are_in_order {
-      every done in 0..at {
-        start.comes_to(model, :level(levels[done]), :reached(passed[done]))
-      }
+      every done in 0..passed.size { start.comes_to(model, goals[done], :reached(passed[done])) }
     }
 
-    repeat = population.play(model, :level(level))
-    :reached(estimate) = repeat else return Outcome { passed, repeat, paths: [] }
+    goal = goals[passed.size]
+    ending = population.play(model, goal)
+    :reached(estimate) = ending else return Outcome { passed, ending, paths: [] }
+    if passed.size == goals.size - 1 {
+      return Outcome { passed, ending, paths: population.paths(model, wanted, goal) }
+    }
+
     passed.push(estimate)
   }
-
-  repeat = population.play(model, goal)
-  paths = population.paths(model, if repeat is :reached(_) { wanted } else { 0 }, goal)
-  Outcome { passed, repeat, paths }
 }
 
 // Returns the repeats that a level's examples come from. Each that passed it has a path, and
@@ -203,16 +203,9 @@ pub fn examples_from<State: Owned + Copy>(
   paths.map(legs => examples.play_back(model, legs, goal))
 }
 
-// The level at this position, where the goal comes last.
-spec fn goal_at(levels: [Score], goal: Goal, at: Int) -> Goal {
-  if levels.get(at) is some(level) { :level(level) } else { goal }
-}
-
-spec fn lead_up_to(levels: [Score], goal: Goal) -> Bool {
-  every high in 0..levels.size + 1 {
-    every low in 0..high {
-      is_at_least(goal_at(levels, goal, high), goal_at(levels, goal, low))
-    }
+spec fn never_fall(goals: [Goal]) -> Bool {
+  every high in 0..goals.size {
+    every low in 0..high { is_at_least(goals[high], goals[low]) }
   }
 }
 
@@ -223,7 +216,7 @@ spec fn Outcome.has_examples<State: Owned + Copy>(
   wanted: Size,
   max_steps: Size,
 ) -> Bool {
-  @paths.is_empty() == (wanted == 0 or @repeat is not :reached(_)) and every legs in @paths {
+  @paths.is_empty() == (wanted == 0 or @ending is not :reached(_)) and every legs in @paths {
     model.leads_to(goal, numbers_in(legs)) and numbers_in(legs).size <= max_steps
   }
 }
@@ -232,16 +225,14 @@ spec fn Outcome.has_endings<State: Owned + Copy>(
   self,
   model: Model<State>,
   options: Options,
-  goal: Goal,
-  levels: [Score],
+  goals: [Goal],
   rng: random.Rng,
 ) -> Bool {
   opaque
-  @passed.size <= levels.size
-    and (every at in 0..levels.size { does_not_rise(@ending_at(at), @ending_at(at + 1)) })
-    and ends_as(@repeat, model, options.runs, options.max_steps, goal, rng)
-    and every at in 0..levels.size {
-      ends_as(@ending_at(at), model, options.runs, options.max_steps, :level(levels[at]), rng)
+  @passed.size < goals.size
+    and (every at in 1..goals.size { does_not_rise(@ending_at(at - 1), @ending_at(at)) })
+    and every at, goal in goals {
+      ends_as(@ending_at(at), model, options.runs, options.max_steps, goal, rng)
     }
 }
 
