@@ -1,6 +1,14 @@
 // The odds of passing each of many levels.
+
+part proofs/curves
+
+import parallel
+import random
 import ./examples { Example }
+import ./models { Goal, Model }
+import ./options { Options }
 import ./rankings { Score }
+import ./repeats { Outcome, does_not_rise, ends_as, were_played }
 import ./splitting { Repeat }
 import ./summaries { NoEstimate, Probability, Summary, TooSmall, losses }
 
@@ -73,8 +81,20 @@ pub fn in_order(levels: [F64]) -> List<Score> fails NoLevels | LevelIsNan {
   ordered
 }
 
+// Returns a point for each level, from repeats whose goals were those levels.
+pub fn points_from(levels: [Score], outcomes: [Outcome]) -> List<Point> {
+  claim result.size == levels.size
+  claim every at, point in result {
+    identical(point.level, F64(levels[at])) and point.sums_up(outcomes, at)
+  }
+
+  parallel.filled_by(levels.size, at => {
+    Point { level: levels[at], chance: chance_from(outcomes.map(outcome => outcome.ending_at(at))) }
+  })
+}
+
 // Sums up how the repeats ended for one level.
-pub fn chance_from(take repeats: List<Repeat>) -> Chance {
+fn chance_from(take repeats: List<Repeat>) -> Chance {
   claim identical(result.repeats(), old repeats) and result.sums_up_its_repeats()
 
   Chance.estimated(summaries.summarize(repeats)) catch e {
@@ -198,6 +218,28 @@ internal spec fn Curve.shows_highest_level(self) -> Bool {
   }
 }
 
+// Whether it sums up how these repeats ended for the goal at this position.
+spec fn Point.sums_up(self, outcomes: [Outcome], at: Size) -> Bool {
+  @chance.sums_up_its_repeats()
+    and @chance.repeats().size == outcomes.size
+    and every index, outcome in outcomes {
+      identical(@chance.repeats()[index], outcome.ending_at(at))
+    }
+}
+
+// Whether it sums up how the seed's repeats end for its own level.
+internal spec fn Point.was_played<State: Owned + Copy>(
+  self,
+  model: Model<State>,
+  seed: i128,
+  options: Options,
+) -> Bool {
+  @chance.sums_up_its_repeats()
+    and @chance.repeats().size == options.repeats
+    and not @level.is_nan()
+    and were_played(@chance.repeats(), model, seed, options, :level(@level))
+}
+
 internal spec fn Chance.repeats(self) -> [Repeat] {
   match self {
     :estimated(summary) => summary.repeats
@@ -206,7 +248,7 @@ internal spec fn Chance.repeats(self) -> [Repeat] {
 }
 
 // Whether it follows an estimate's rules.
-internal spec fn Chance.sums_up_its_repeats(self) -> Bool {
+spec fn Chance.sums_up_its_repeats(self) -> Bool {
   opaque
   match self {
     :estimated(summary) => summary.repeats.size >= 2

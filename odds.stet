@@ -3,17 +3,13 @@
 
 pub module
 
-import parallel
-import random
 import ./courses { can_outlast, can_score_nan }
 import ./curves
 import ./examples
 import ./models { Goal }
 import ./options
 import ./precisions
-import ./repeats {
-  does_not_rise, endings_agree, ends_as, examples_from, first_to_pass, play_repeats, were_played,
-}
+import ./repeats { does_not_rise, examples_from, play_again, play_repeats, were_played }
 import ./runs { numbers_in }
 import ./splitting
 import ./summaries
@@ -71,7 +67,8 @@ pub fn estimate<State: Owned + Copy>(
     min(options.examples, 1) <= result.examples.size <= options.examples
   }
 
-  // The search's own records are right, before they're checked.
+  // The search's own records are right, before they're checked. `stet prove` calls this claim
+  // empty, but it isn't: if it's negated, the prover gives a counterexample.
   claim before examples.play_back(_, legs, _) { model.leads_to(:event, numbers_in(legs)) }
 
   // What's reported, with or without an estimate, is how the repeats really ended.
@@ -193,7 +190,7 @@ pub fn curve<State: Owned + Copy>(
 
   // Each point sums up how the repeats end for its own level, whatever the other levels are.
   claim if succeeds {
-    every point in result.points { is_point_of(point, model, seed, options) }
+    every point in result.points { point.was_played(model, seed, options) }
   }
 
   // No repeat's estimate rises from one level to the next.
@@ -222,85 +219,24 @@ pub fn curve<State: Owned + Copy>(
 
   ordered = curves.in_order(levels)
   goals = ordered.map(level => Goal.level(level))
-  var outcomes = play_repeats(model, seed, options, :first(options.repeats), goals)
-
-  points = parallel.filled_by(ordered.size, at => {
-    chance = curves.chance_from(outcomes.map(outcome => outcome.ending_at(at)))
-    Point { level: ordered[at], chance }
-  })
-
-  prove every at, point in points {
-    identical(point.level, F64(ordered[at])) and point.chance.repeats().size == outcomes.size
-  }
-
-  prove every at, point in points {
-    every index, outcome in outcomes {
-      identical(point.chance.repeats()[index], outcome.ending_at(at))
-    }
-  }
-
-  prove every at, level in ordered {
-    every index, outcome in outcomes {
-      ends_as(
-        outcome.ending_at(at),
-        model,
-        options.runs,
-        options.max_steps,
-        :level(level),
-        random.stream(seed, index),
-      )
-    }
-  }
-
-  prove every at in 1..ordered.size {
-    every outcome in outcomes {
-      does_not_rise(outcome.ending_at(at - 1), outcome.ending_at(at))
-    }
-  }
+  outcomes = play_repeats(model, seed, options, :first(options.repeats), goals)
+  points = curves.points_from(ordered, outcomes)
+  proof curves.points_follow_outcomes(points, outcomes, model, seed, options, goals)
 
   shown = points.find_last_where(point => point.chance is :estimated(_))
     else return Curve { points, example_level: none, examples: [] }
 
   // The repeats kept paths only for the highest level, since any other's would cost time or memory
   // for every level. So if that has no probability, a few of them are played again.
-  goal = goals[shown]
-  prove any outcome in outcomes { outcome.ending_at(shown) is :reached(_) }
-  if shown < goals.size - 1 {
-    again = first_to_pass(outcomes, shown, options.examples)
-    spec earlier = outcomes
-    outcomes = play_repeats(model, seed, options, again, [goal])
-    proof if again.size() > 0 {
-      spec index = again.index(0)
-      endings_agree(
-        earlier[index].ending_at(shown),
-        outcomes[0].ending,
-        model,
-        options,
-        goal,
-        random.stream(seed, index),
-      )
-    }
-  }
-
-  prove if options.examples > 0 {
-    any outcome in outcomes { outcome.ending is :reached(_) }
+  with_paths = if shown == goals.size - 1 {
+    outcomes
+  } else {
+    play_again(model, seed, options, outcomes, shown, goals[shown])
   }
 
   Curve {
     points,
     example_level: ordered[shown],
-    examples: examples_from(outcomes, model, goal, options.examples),
+    examples: examples_from(with_paths, model, goals[shown], options.examples),
   }
-}
-
-spec fn is_point_of<State: Owned + Copy>(
-  point: Point,
-  model: Model<State>,
-  seed: i128,
-  options: Options,
-) -> Bool {
-  point.chance.sums_up_its_repeats()
-    and point.chance.repeats().size == options.repeats
-    and not point.level.is_nan()
-    and were_played(point.chance.repeats(), model, seed, options, :level(point.level))
 }

@@ -10,7 +10,7 @@ import ./examples { Example }
 import ./models { Goal, Model }
 import ./options { Options }
 import ./runs { Leg, ScoreIsNan, TooManySteps, numbers_in }
-import ./splitting { Population, Repeat, RunCount, ending_is_unique, is_at_least }
+import ./splitting { Population, Repeat, ending_is_unique, is_at_least }
 
 // Which of a seed's repeats to play.
 pub type Selection = first(Size) | listed(List<Size>)
@@ -162,9 +162,47 @@ fn play_repeat<State: Owned + Copy>(
   }
 }
 
+// Plays a few of a seed's first repeats again, for their paths to a goal that wasn't their highest.
+// It was the one at this position.
+pub fn play_again<State: Owned + Copy>(
+  model: Model<State>,
+  seed: i128,
+  options: Options,
+  outcomes: [Outcome],
+  at: Size,
+  goal: Goal,
+) -> List<Outcome> {
+  spec some_passed = any outcome in outcomes { outcome.ending_at(at) is :reached(_) }
+  spec ended_so = every index, outcome in outcomes {
+    ends_as(outcome.ending_at(at), model, options, goal, random.stream(seed, index))
+  }
+
+  claim if fails ScoreIsNan {} { can_score_nan(model) }
+  claim if fails TooManySteps { limit } { limit == options.max_steps and can_outlast(model, limit) }
+  claim if succeeds {
+    every outcome in result {
+      outcome.has_examples(model, goal, options.examples, options.max_steps)
+    }
+  }
+
+  claim if succeeds and ended_so and some_passed and options.examples > 0 {
+    any outcome in result { outcome.ending is :reached(_) }
+  }
+
+  chosen = first_to_pass(outcomes, at, options.examples)
+  played_again = play_repeats(model, seed, options, chosen, [goal])
+  proof if ended_so and chosen.size() > 0 {
+    spec index = chosen.index(0)
+    spec (before, after) = (outcomes[index].ending_at(at), played_again[0].ending)
+    endings_agree(before, after, model, options, goal, random.stream(seed, index))
+  }
+
+  played_again
+}
+
 // Returns the repeats that a level's examples come from. Each that passed it has a path, and
 // examples come from different repeats, so no more are needed than there are examples.
-pub fn first_to_pass(outcomes: [Outcome], at: Size, wanted: Size) -> Selection {
+fn first_to_pass(outcomes: [Outcome], at: Size, wanted: Size) -> Selection {
   claim result.size() <= wanted
   claim if wanted > 0 and outcomes.any(outcome => outcome.ending_at(at) is :reached(_)) {
     result.size() > 0
@@ -221,7 +259,7 @@ spec fn Outcome.has_examples<State: Owned + Copy>(
   }
 }
 
-spec fn Outcome.has_endings<State: Owned + Copy>(
+pub spec fn Outcome.has_endings<State: Owned + Copy>(
   self,
   model: Model<State>,
   options: Options,
@@ -231,9 +269,7 @@ spec fn Outcome.has_endings<State: Owned + Copy>(
   opaque
   @passed.size < goals.size
     and (every at in 1..goals.size { does_not_rise(@ending_at(at - 1), @ending_at(at)) })
-    and every at, goal in goals {
-      ends_as(@ending_at(at), model, options.runs, options.max_steps, goal, rng)
-    }
+    and every at, goal in goals { ends_as(@ending_at(at), model, options, goal, rng) }
 }
 
 // A repeat that doesn't reach a level counts as 0 for it.
@@ -250,21 +286,20 @@ pub spec fn were_played<State: Owned + Copy>(
   goal: Goal,
 ) -> Bool {
   every index, repeat in repeats {
-    ends_as(repeat, model, options.runs, options.max_steps, goal, random.stream(seed, index))
+    ends_as(repeat, model, options, goal, random.stream(seed, index))
   }
 }
 
 pub spec fn ends_as<State: Owned + Copy>(
   repeat: Repeat,
   model: Model<State>,
-  size: RunCount,
-  max_steps: Size,
+  options: Options,
   goal: Goal,
   rng: random.Rng,
 ) -> Bool {
   opaque
-  Population.new(model, size, max_steps, rng) returns _
-    and if Population.new(model, size, max_steps, rng) returns start {
+  Population.new(model, options.runs, options.max_steps, rng) returns _
+    and if Population.new(model, options.runs, options.max_steps, rng) returns start {
       start.comes_to(model, goal, repeat)
     }
 }

@@ -1,9 +1,9 @@
-// A lemma for the proof of a curve.
+// A lemma for the proof that a repeat which is played again ends as it did.
 
 part of repeats
 
 // A repeat has one ending for a goal, so `were_played` leaves no room for other levels to matter.
-pub proof fn endings_agree<State: Owned + Copy>(
+proof fn endings_agree<State: Owned + Copy>(
   a: Repeat,
   b: Repeat,
   model: Model<State>,
@@ -11,8 +11,8 @@ pub proof fn endings_agree<State: Owned + Copy>(
   goal: Goal,
   rng: random.Rng,
 ) {
-  require ends_as(a, model, options.runs, options.max_steps, goal, rng)
-  require ends_as(b, model, options.runs, options.max_steps, goal, rng)
+  require ends_as(a, model, options, goal, rng)
+  require ends_as(b, model, options, goal, rng)
 
   claim identical(a, b)
 
