@@ -1,8 +1,7 @@
 // Checks that the built package gives up on runs that never stop, at the default limit.
 import odds { Model, Options, Status }
 import random
-
-data Wrong { what: Text }
+import ./support/checks { Wrong }
 
 fn arrive_or_leave(edit packets: Int, edit rng: random.Rng) {
   packets += if rng.below(3) == 0 { 1 } else { -1 }

@@ -1,8 +1,7 @@
 // Runs the built package at sizes that the other tests don't reach, against exact answers.
 import odds { Model, Options, Status }
 import random
-
-data Disagrees { name: Text }
+import ./support/checks { Wrong }
 
 fn up_or_down(edit position: Int, edit rng: random.Rng, up: F64) {
   position += if rng.chance(up) { 1 } else { -1 }
@@ -29,7 +28,9 @@ fn check_walk(name: Str, up: F64, top: Int, options: Options) {
   error = found.summary.standard_error
   is_close = (found.summary.probability - exact).abs() <= 4.0 * error and error <= 0.25 * exact
   replays = found.examples.all(example => model.replay(example.numbers).last() == top)
-  if not (is_close and replays and steps.size == options.examples) { fail Disagrees { name } }
+  if not (is_close and replays and steps.size == options.examples) {
+    fail Wrong { what: "the walk with {name} disagrees" }
+  }
 }
 
 fn main() {

@@ -1,9 +1,7 @@
 // Checks that in the built package, a thousand levels take little longer than the highest alone.
 import odds { Model, Options, Status }
 import random
-import unix
-
-data Wrong { what: Text }
+import ./support/checks { Wrong, processor_time }
 
 // Each step adds one of very many amounts, so that scores hardly ever tie, or else misses.
 fn add_or_miss(edit total: Int, edit rng: random.Rng) {
@@ -14,12 +12,6 @@ fn score(total: Int) -> F64 { F64(total) }
 
 fn status(total: Int, ceiling: Int) -> Status {
   if 0 <= total < ceiling { :running } else { :missed }
-}
-
-// Other scripts run beside this one, so it goes by processor time and not by the clock.
-fn processor_time() -> Duration {
-  :ok(user, system, _) = Process.resource_usage() else fail Wrong { what: "the usage is unknown" }
-  1us * (user + system)
 }
 
 fn check_levels(ceiling: Int) {

@@ -2,8 +2,7 @@
 import odds { Model, Options, Status }
 import random
 import unix
-
-data Wrong { what: Text }
+import ./support/checks { Wrong }
 
 fn add_or_finish(edit jobs: List<Int>, edit rng: random.Rng) {
   if rng.chance(0.499) { jobs.push(1) } else { _ = jobs.pop() }

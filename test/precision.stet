@@ -1,9 +1,7 @@
 // Asks the built package for precisions that take too many repeats for the other tests.
 import odds { Model, Options, Precision, Status }
 import random
-import unix
-
-data Wrong { what: Text }
+import ./support/checks { Wrong, processor_time }
 
 fn arrive_or_leave(edit packets: Int, edit rng: random.Rng) {
   packets += if rng.below(3) == 0 { 1 } else { -1 }
@@ -49,12 +47,6 @@ table climb_status(rung: Int) -> Status {
   -1   => :reached
   -2   => :missed
   else => :running
-}
-
-// Other scripts run beside this one, so it goes by processor time and not by the clock.
-fn processor_time() -> Duration {
-  :ok(user, system, _) = Process.resource_usage() else fail Wrong { what: "the usage is unknown" }
-  1us * (user + system)
 }
 
 fn check_climb_fails_soon() {

@@ -1,8 +1,7 @@
 // Sizes models whose searches take too long for the other tests, in the built package.
 import odds { Model, Options, Status }
 import random
-
-data Wrong { what: Text }
+import ./support/checks { Wrong }
 
 data Year { loss: F64 = 0.0, months: Int = 0 }
 

@@ -1,8 +1,7 @@
 // Runs the built package on events whose odds are near the smallest that an F64 can hold.
 import odds { Model, Options, Status }
 import random
-
-data Wrong { what: Text }
+import ./support/checks { Wrong }
 
 fn up_or_down(edit position: Int, edit rng: random.Rng) {
   position += if rng.chance(0.1) { 1 } else { -1 }
