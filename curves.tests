@@ -3,7 +3,8 @@ import ./models { Model, Status }
 import ./odds { Options, ScoreIsNan, TooManySteps, curve, estimate }
 import ./runs { numbers_of }
 import ./splitting { Population }
-import ./samples { Chain, Small, buffer, chain_model, chain_odds, counter, ladder, walk }
+import ./chains { Chain, ChainScore, chain_model, chain_odds, winding_chain }
+import ./samples { buffer, counter, ladder, walk }
 
 fn one_to(top: Int) -> List<F64> { List.filled_by(top, at => F64(at + 1)) }
 
@@ -192,7 +193,7 @@ fn chain_odds_of(chain: Chain, level: F64) -> F64 {
   var shortened = copy chain
   for edit moves in shortened.moves {
     for edit move in moves {
-      if move < 5 and F64(chain.scores[move]) >= level { move = 7 }
+      if chains.is_running(move) and F64(chain.scores[move]) >= level { move = chains.event }
     }
   }
 
@@ -200,12 +201,8 @@ fn chain_odds_of(chain: Chain, level: F64) -> F64 {
 }
 
 test "each point is right on average, even with few runs and scores that tie or mislead" {
-  scores: [Small; 5] = each([0, 1, 2, 3, 3], [0, 3, 0, 2, 1], [1, 0, 0, 3, 2])
-  chain = Chain {
-    moves: [[1, 1, 2, 5], [0, 2, 3, 5], [1, 3, 4, 6], [2, 4, 7, 5], [0, 3, 7, 7]],
-    scores,
-  }
-
+  scores: [ChainScore; 5] = each([0, 1, 2, 3, 3], [0, 3, 0, 2, 1], [1, 0, 0, 3, 2])
+  chain = winding_chain(scores)
   options = Options { runs: each(2, 3, 10), repeats: 20_000 }
   for point in curve(chain_model(chain), 1, one_to(4), options).points {
     summary = summary_of(point)
@@ -291,7 +288,7 @@ test "the examples of a level that only the event passes are the estimate's" {
 }
 
 fn passes(chain: Chain, state: Int, level: F64) -> Bool {
-  state == 7 or (state < 5 and F64(chain.scores[state]) >= level)
+  state == chains.event or (chains.is_running(state) and F64(chain.scores[state]) >= level)
 }
 
 // Keeps the whole path of every run in every repeat that passes the level, and cuts it there. It
@@ -336,7 +333,7 @@ test "the examples are the ones that keeping every path would give" (
   var used = copy chain
   for edit moves in used.moves {
     for edit move in moves {
-      if move == 7 and not has_event { move = 5 }
+      if move == chains.event and not has_event { move = chains.miss }
     }
   }
 

@@ -3,7 +3,8 @@ import random
 import tasks
 import ./runs { numbers_of }
 import ./splitting { Population, RunCount }
-import ./samples { Chain, Small, buffer, chain_model, chain_odds, counter, ladder, no_limit, walk }
+import ./chains { Chain, chain_model, chain_odds }
+import ./samples { Small, buffer, counter, ladder, no_limit, walk }
 
 // The gambler's ruin formula.
 fn walk_odds(up: F64, top: Int) -> F64 {
@@ -260,7 +261,7 @@ test "any chain's examples replay, and there's no estimate without one" (chain: 
 
   expect chain_odds(chain) > 0.0 and not found.examples.is_empty()
   expect Set.of(found.examples.map(example => example.numbers)).size == found.examples.size
-  for example in found.examples { expect model.replay(example.numbers).last() == 7 }
+  for example in found.examples { expect model.replay(example.numbers).last() == chains.event }
 }
 
 test "the first examples come from different repeats" {

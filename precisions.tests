@@ -2,7 +2,8 @@ import math
 import sim
 import tasks
 import ./odds { NoEstimate, TooSmall, estimate, estimate_to_precision }
-import ./samples { Chain, Small, buffer, chain_model, counter, ladder, no_limit }
+import ./chains { Chain, chain_model }
+import ./samples { Small, buffer, counter, ladder, no_limit }
 
 // Trials of 1 and 3 units in turn, whose standard deviation is about half of their mean.
 fn uneven(count: Size, unit: F64 = 0.125) -> List<Repeat> {

@@ -5,6 +5,8 @@ import ./models { Model, Status }
 // A `max_steps` that no run gets to.
 pub const no_limit = 1 << 56
 
+pub type Small = Int where 0 <= it <= 3
+
 // A walk that starts at 1, goes up with this chance and otherwise down, and stops at 0 or the top.
 pub fn walk(up: F64, top: Int) -> Model<Int> {
   Model { start: 1, step: up_or_down(_, _, up), score: height, status: between(_, top) }
@@ -18,41 +20,6 @@ fn height(position: Int) -> F64 { F64(position) }
 
 fn between(position: Int, top: Int) -> Status {
   if position >= top { :reached } else if position <= 0 { :missed } else { :running }
-}
-
-// A chain of five states that starts in the first. Each state has a score, and four equally likely
-// moves. Moves 5 and 6 miss, and 7 is the event. One step in eight misses anyway, so every run
-// ends.
-pub type Move = Int where 0 <= it <= 7
-pub type Small = Int where 0 <= it <= 3
-pub data Chain { moves: [[Move; 4]; 5], scores: [Small; 5] }
-
-pub fn chain_model(chain: Chain) -> Model<Int> {
-  Model { start: 0, step: follow(_, _, chain), score: score_in(_, chain), status: chain_status }
-}
-
-// The chance that a chain reaches its event, worked out with no random numbers.
-pub fn chain_odds(chain: Chain) -> F64 {
-  var odds = [0.0, 0.0, 0.0, 0.0, 0.0, 0.0, 0.0, 1.0]
-  for _ in 0..400 {
-    for state, moves in chain.moves {
-      var total = 0.0
-      for move in moves { total += odds[move] }
-      odds[state] = total / 4.0 * 0.875
-    }
-  }
-
-  odds[0]
-}
-
-fn follow(edit state: Int, edit rng: random.Rng, chain: Chain) {
-  state = if rng.below(8) == 0 { 5 } else { chain.moves[state][rng.below(4)] }
-}
-
-fn score_in(state: Int, chain: Chain) -> F64 { F64(chain.scores[state]) }
-
-fn chain_status(state: Int) -> Status {
-  if state < 5 { :running } else if state < 7 { :missed } else { :reached }
 }
 
 // A count that rises at each step, with this chance of being able to go on, until it's at the top.

@@ -1,5 +1,6 @@
 import ./runs { numbers_of }
-import ./samples { Chain, Small, chain_model, chain_odds, ladder, no_limit, walk }
+import ./chains { Chain, ChainScore, chain_model, chain_odds, winding_chain }
+import ./samples { ladder, no_limit, walk }
 
 fn played(model: Model<Int>, size: RunCount, seed: u64) -> Repeat {
   var population = Population.new(model, size, no_limit, random.new(seed))
@@ -89,7 +90,8 @@ fn plain_path(run: Run<Int>, model: Model<Int>) -> List<Int> {
 
 // A state of a chain as a number, where -1 is a miss and 99 is the event.
 fn plain_score(chain: Chain, state: Int) -> Int {
-  if state == 7 { 99 } else if state >= 5 { -1 } else { chain.scores[state] }
+  if chains.is_running(state) { return chain.scores[state] }
+  if state == chains.event { 99 } else { -1 }
 }
 
 type FewRuns = Int where 2 <= it <= 6
@@ -209,12 +211,8 @@ fn is_right_on_average(model: Model<Int>, size: RunCount, repeats: Int, exact: F
 }
 
 test "the estimate is right on average, even with few runs and scores that tie or mislead" {
-  scores: [Small; 5] = each([0, 1, 2, 3, 3], [3, 2, 1, 0, 0], [0, 3, 0, 2, 1], [1, 1, 1, 1, 1])
-  chain = Chain {
-    moves: [[1, 1, 2, 5], [0, 2, 3, 5], [1, 3, 4, 6], [2, 4, 7, 5], [0, 3, 7, 7]],
-    scores,
-  }
-
+  scores: [ChainScore; 5] = each([0, 1, 2, 3, 3], [3, 2, 1, 0, 0], [0, 3, 0, 2, 1], [1, 1, 1, 1, 1])
+  chain = winding_chain(scores)
   expect is_right_on_average(chain_model(chain), each(2, 3, 10), 20_000, chain_odds(chain))
 }
 
