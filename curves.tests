@@ -4,6 +4,7 @@ import ./odds { Options, ScoreIsNan, TooManySteps, curve, estimate }
 import ./runs { numbers_of }
 import ./splitting { Population }
 import ./chains { Chain, ChainScore, chain_model, chain_odds, winding_chain }
+import ./ranges { FewRuns, ManyRepeats, SomeExamples }
 import ./samples { buffer, counter, ladder, walk }
 
 fn one_to(top: Int) -> List<F64> { List.filled_by(top, at => F64(at + 1)) }
@@ -140,7 +141,6 @@ test "an infinite score passes an infinite level" {
 const chain_levels = [-F64.infinity(), -0.0, 0.0, 0.5, 1.0, 2.0, 2.5, 3.0, 4.0, F64.infinity()]
 
 type Pick = Int where 0 <= it <= 9
-type FewRuns = Int where 2 <= it <= 12
 
 fn picked(first: Pick, others: [Pick]) -> List<F64> {
   ([first] + others).map(pick => chain_levels[pick])
@@ -315,9 +315,6 @@ fn all_paths_in_turn(chain: Chain, level: F64, seed: u64, options: Options) -> L
 
   Set.of(paths.sorted_by(path => path.0).map(path => path.1)).keys()
 }
-
-type ManyRepeats = Int where 2 <= it <= 300
-type SomeExamples = Int where 0 <= it <= 300
 
 test "the examples are the ones that keeping every path would give" (
   chain: Chain,

@@ -4,7 +4,8 @@ import tasks
 import ./runs { numbers_of }
 import ./splitting { Population, RunCount }
 import ./chains { Chain, chain_model, chain_odds }
-import ./samples { Small, buffer, counter, ladder, no_limit, walk }
+import ./ranges { FewRuns, ManyRepeats, Small, SomeExamples }
+import ./samples { buffer, counter, ladder, no_limit, walk }
 
 // The gambler's ruin formula.
 fn walk_odds(up: F64, top: Int) -> F64 {
@@ -320,10 +321,6 @@ test "one example from each of many repeats doesn't keep every run's path" {
   options = Options { runs: 500, repeats: 500, examples: 500 }
   expect paths_held(ladder(0.5, 2), 1, options) <= 25_000
 }
-
-type FewRuns = Int where 2 <= it <= 12
-type ManyRepeats = Int where 2 <= it <= 400
-type SomeExamples = Int where 0 <= it <= 300
 
 test "the paths in memory grow with the examples plus the repeats, and not with their product" (
   chain: Chain,

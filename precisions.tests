@@ -3,7 +3,8 @@ import sim
 import tasks
 import ./odds { NoEstimate, TooSmall, estimate, estimate_to_precision }
 import ./chains { Chain, chain_model }
-import ./samples { Small, buffer, counter, ladder, no_limit }
+import ./ranges { FewRuns, Small }
+import ./samples { buffer, counter, ladder, no_limit }
 
 // Trials of 1 and 3 units in turn, whose standard deviation is about half of their mean.
 fn uneven(count: Size, unit: F64 = 0.125) -> List<Repeat> {
@@ -173,10 +174,11 @@ test "more than 10,000 repeats can be asked for without giving a most" {
     == "0.0667 with a standard error of 0.00048, from 10001 repeats; all runs died out in 223"
 }
 
-type ManyRepeats = Int where 2 <= it <= 12_000
+// This goes past the 10,000 that are the usual most.
+type UpTo12000 = Int where 2 <= it <= 12_000
 
 test "any options can be used without a most, which is then 10,000 or the fewest" (
-  drawn: ManyRepeats,
+  drawn: UpTo12000,
 ) {
   // Every repeat dies out at once, so the answer gets the most.
   model = Model { ..counter(), start: 5 }
@@ -202,15 +204,15 @@ test "a most that's given is never raised, even if it's the usual default" {
 }
 
 type Percent = Int where 1 <= it <= 100
-type Few = Int where 2 <= it <= 12
+type FewRepeats = Int where 2 <= it <= 12
 type Extra = Int where 0 <= it <= 100
 
 test "the answer is an ordinary estimate, with from the fewest to the most repeats" (
   chain: Chain,
   seed: u64,
   percent: Percent,
-  runs: Few,
-  fewest: Few,
+  runs: FewRuns,
+  fewest: FewRepeats,
   extra: Extra,
   examples: Small,
 ) {

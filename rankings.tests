@@ -1,3 +1,5 @@
+import ./ranges { Small }
+
 fn ranked(bests: [Progress]) -> Ranking {
   var ranking = Ranking.new()
   for run, best in bests { ranking.add(Entry { run, best }) }
@@ -38,7 +40,6 @@ test "when every run is tied, none is left" {
 }
 
 // There are few scores, so that ties are common.
-type Small = Int where 0 <= it <= 3
 type Action = add(Small) | drop
 
 test "a ranking agrees with a plain list" (actions: List<Action>) {

@@ -5,8 +5,6 @@ import ./models { Model, Status }
 // A `max_steps` that no run gets to.
 pub const no_limit = 1 << 56
 
-pub type Small = Int where 0 <= it <= 3
-
 // A walk that starts at 1, goes up with this chance and otherwise down, and stops at 0 or the top.
 pub fn walk(up: F64, top: Int) -> Model<Int> {
   Model { start: 1, step: up_or_down(_, _, up), score: height, status: between(_, top) }

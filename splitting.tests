@@ -1,5 +1,6 @@
 import ./runs { numbers_of }
 import ./chains { Chain, ChainScore, chain_model, chain_odds, winding_chain }
+import ./ranges { FewRuns }
 import ./samples { ladder, no_limit, walk }
 
 fn played(model: Model<Int>, size: RunCount, seed: u64) -> Repeat {
@@ -93,8 +94,6 @@ fn plain_score(chain: Chain, state: Int) -> Int {
   if chains.is_running(state) { return chain.scores[state] }
   if state == chains.event { 99 } else { -1 }
 }
-
-type FewRuns = Int where 2 <= it <= 6
 
 test "each round does what the rules say of whole paths" (chain: Chain, size: FewRuns, seed: u64) {
   model = chain_model(chain)
