@@ -5,16 +5,13 @@ import ./runs { numbers_of }
 import ./splitting { Population }
 import ./chains { Chain, ChainScore, chain_model, chain_odds, winding_chain }
 import ./ranges { FewRuns, ManyRepeats, SomeExamples }
-import ./samples { buffer, counter, ladder, walk }
+import ./samples { buffer, counter, ladder, nan_at_25, no_top, walk }
 
 fn one_to(top: Int) -> List<F64> { List.filled_by(top, at => F64(at + 1)) }
 
 fn summary_of(point: Point) -> Summary {
   point.summary() else panic("{point.level} has no summary")
 }
-
-// The buffer without an event, since no run could get this far.
-fn endless_buffer() -> Model<Int> { buffer(top: Int.max_value()) }
 
 test "the buffer's odds at each of 30 levels" {
   points = curve(buffer(), 1, one_to(30)).points
@@ -44,7 +41,7 @@ test "the seeds -1 and 2^64 - 1 give the same curve" {
 }
 
 test "a model needn't have an event" {
-  points = curve(endless_buffer(), 1, one_to(40)).points
+  points = curve(buffer(no_top), 1, one_to(40)).points
   expect "{summary_of(points[39])}" == "9.027e-13 with a standard error of 3e-14, from 20 repeats"
 }
 
@@ -86,10 +83,6 @@ test "with the highest level as its event, a balanced buffer gets the right odds
     expect (summary.probability - 1.0 / point.level).abs() <= 4.0 * summary.standard_error
     expect summary.standard_error <= 0.05 / point.level
   }
-}
-
-fn nan_at_25(position: Int) -> F64 {
-  if position == 25 { F64.nan() } else { F64(position) }
 }
 
 test "the search stops at the highest level, but a run doesn't" {
@@ -246,7 +239,7 @@ fn has_three_to(found: Curve, model: Model<Int>, level: Int) -> Bool {
 
 test "the examples end on first getting to the highest level" {
   expect has_three_to(curve(buffer(), 1, [20.0, 11.0, 10.5, 20.0]), buffer(), 20)
-  expect has_three_to(curve(endless_buffer(), 1, one_to(40)), endless_buffer(), 40)
+  expect has_three_to(curve(buffer(no_top), 1, one_to(40)), buffer(no_top), 40)
 }
 
 test "the examples are for the highest level that has a probability" {
@@ -371,7 +364,7 @@ test "sizing gives the lowest level that meets the target, with its margin" {
       == "no level's probability plus two standard errors is at most 9.5e-10: try higher levels "
         + "or more repeats"
 
-  endless = curve(endless_buffer(), 1, one_to(40))
+  endless = curve(buffer(no_top), 1, one_to(40))
   expect endless.size_for(9.5e-10).level == 31.0
 
   // This is README.md's example.

@@ -5,7 +5,7 @@ import ./runs { numbers_of }
 import ./splitting { Population, RunCount }
 import ./chains { Chain, chain_model, chain_odds }
 import ./ranges { FewRuns, ManyRepeats, Small, SomeExamples }
-import ./samples { buffer, counter, ladder, no_limit, walk }
+import ./samples { buffer, counter, ladder, nan_at_25, no_limit, walk }
 
 // The gambler's ruin formula.
 fn walk_odds(up: F64, top: Int) -> F64 {
@@ -114,16 +114,12 @@ test "any chain's summary is the plain mean and spread of its repeats" (chain: C
   expect (summary.standard_error - spread / 5.0).abs() <= 1e-12 * mean
 }
 
-fn nan_near_the_top(position: Int) -> F64 {
-  if position == 25 { F64.nan() } else { F64(position) }
-}
-
 test "a score of NaN is refused, even far into the search" {
-  expect estimate(Model { ..ladder(0.5, 30), score: nan_near_the_top }, 1) fails ScoreIsNan {}
+  expect estimate(Model { ..ladder(0.5, 30), score: nan_at_25 }, 1) fails ScoreIsNan {}
 }
 
 test "a score of NaN is refused, even if only a few repeats meet it" {
-  model = Model { ..walk(0.99, 27), start: 26, score: nan_near_the_top }
+  model = Model { ..walk(0.99, 27), start: 26, score: nan_at_25 }
   expect estimate(model, 1, Options { runs: 2, repeats: 2 }) succeeds
   expect estimate(model, 1, Options { runs: 2, repeats: 500 }) fails ScoreIsNan {}
 }
@@ -145,7 +141,7 @@ test "a run may miss on its last allowed step, but one that's cut off isn't a mi
 }
 
 test "a run that's still going after its last step is too long, whatever it would score" {
-  model = Model { ..ladder(1.0, 30), score: nan_near_the_top }
+  model = Model { ..ladder(1.0, 30), score: nan_at_25 }
   expect estimate(model, 1, Options { max_steps: 24 }) fails TooManySteps { limit: 24 }
   expect estimate(model, 1, Options { max_steps: 25 }) fails ScoreIsNan {}
 }
@@ -163,7 +159,7 @@ fn rarely_stick(edit position: Int, edit rng: random.Rng, one_in: Int) {
 
 test "of several repeats that fail, the earliest gives its failure" {
   one_in = each(3, 2_000)
-  model = Model { ..walk(1.0, 30), step: rarely_stick(_, _, one_in), score: nan_near_the_top }
+  model = Model { ..walk(1.0, 30), step: rarely_stick(_, _, one_in), score: nan_at_25 }
   options = Options { runs: 2, repeats: 8_000, examples: each(3, 50), max_steps: 3 }
   var seen = Set<Text>()
   for seed in 0..12 {

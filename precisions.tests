@@ -4,7 +4,7 @@ import tasks
 import ./odds { NoEstimate, TooSmall, estimate, estimate_to_precision }
 import ./chains { Chain, chain_model }
 import ./ranges { FewRuns, Small }
-import ./samples { buffer, counter, ladder, no_limit }
+import ./samples { always_nan, buffer, counter, ladder, no_limit, no_top }
 
 // Trials of 1 and 3 units in turn, whose standard deviation is about half of their mean.
 fn uneven(count: Size, unit: F64 = 0.125) -> List<Repeat> {
@@ -127,7 +127,7 @@ test "an event that's too rare to express gets the fewest repeats" {
 }
 
 test "a climb with no event fails after the fewest repeats" {
-  climb = ladder(0.5, no_limit)
+  climb = ladder(0.5, no_top)
   expect estimate_to_precision(climb, 1, 0.1, Options { runs: 100 }, 40) fails TooSmall { repeats }
     and repeats == List.filled(20, Repeat.too_small)
 }
@@ -136,8 +136,6 @@ test "if only a trial reached the event, the failure may hold fewer than the mos
   expect estimate_to_precision(ladder(1e-4, 1), 245, 0.5) fails NoEstimate(e)
     and e.repeats.size == 28
 }
-
-fn always_nan(_: Int) -> F64 { F64.nan() }
 
 test "a run that's too long, or a score of NaN, fails the call" {
   expect estimate_to_precision(counter(), 1, 0.1, Options { max_steps: 4 }) fails TooManySteps {

@@ -1,4 +1,4 @@
-import ./samples { no_limit, walk }
+import ./samples { always_nan, no_limit, walk }
 
 fn path_of(run: Run<Int>, model: Model<Int>) -> List<Int> {
   model.replay(numbers_of(run.path_toward(model, :event)))
@@ -38,10 +38,8 @@ test "branches of one run go their own ways" {
   expect Set.of([parent, a, b].map(run => path_of(run, model))).size == 3
 }
 
-fn not_a_number(_: Int) -> F64 { F64.nan() }
-
 test "a score of NaN is refused, but a state that has stopped isn't scored" {
-  model = Model { ..walk(0.5, 6), score: not_a_number }
+  model = Model { ..walk(0.5, 6), score: always_nan }
   expect Run.new(1, 0).best(model, no_limit) fails ScoreIsNan {}
   expect "{ScoreIsNan {}}" == "the model's score was NaN, so its runs can't be ranked"
   expect Run.new(0, 0).best(model, no_limit) == :missed

@@ -5,6 +5,9 @@ import ./models { Model, Status }
 // A `max_steps` that no run gets to.
 pub const no_limit = 1 << 56
 
+// A top that no run gets to, which leaves a walk, a ladder or a buffer without an event.
+pub const no_top = 1 << 56
+
 // A walk that starts at 1, goes up with this chance and otherwise down, and stops at 0 or the top.
 pub fn walk(up: F64, top: Int) -> Model<Int> {
   Model { start: 1, step: up_or_down(_, _, up), score: height, status: between(_, top) }
@@ -46,4 +49,10 @@ fn count_up(edit count: Int, edit _: random.Rng) { count += 1 }
 
 fn missed_at_five(count: Int) -> Status {
   if count == 5 { :missed } else { :running }
+}
+
+pub fn always_nan(_: Int) -> F64 { F64.nan() }
+
+pub fn nan_at_25(position: Int) -> F64 {
+  if position == 25 { F64.nan() } else { F64(position) }
 }
