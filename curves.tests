@@ -1,11 +1,11 @@
 import random
-import ./models { Model, Status }
+import ./chains { Chain, ChainScore, chain_model, chain_odds, winding_chain }
+import ./models { Model }
 import ./odds { Options, ScoreIsNan, TooManySteps, curve, estimate }
+import ./ranges { FewRuns, ManyRepeats, SomeExamples }
 import ./runs { numbers_of }
 import ./splitting { Population }
-import ./chains { Chain, ChainScore, chain_model, chain_odds, winding_chain }
-import ./ranges { FewRuns, ManyRepeats, SomeExamples }
-import ./samples { buffer, counter, ladder, nan_at_25, no_top, walk }
+import ./test/support/samples { buffer, counter, insurer, ladder, nan_at_25, no_top, walk }
 
 fn one_to(top: Int) -> List<F64> { List.filled_by(top, at => F64(at + 1)) }
 
@@ -431,23 +431,8 @@ test "the quarter isn't rounded, even for the smallest probabilities" {
   expect found.size_for(1.0) fails TooUncertain(_)
 }
 
-// An insurer's year, in which one rare, large claim is the likeliest way to a high loss.
-data Year { loss: F64 = 0.0, months: Int = 0 }
-
-fn pay_claims(edit year: Year, edit rng: random.Rng) {
-  year.loss += (1.0 - rng.float()).pow(-1.0 / 3.0) - 2.0
-  year.months += 1
-}
-
-fn loss_of(year: Year) -> F64 { year.loss }
-
-fn year_status(year: Year) -> Status {
-  if year.months > 12 { :missed } else { :running }
-}
-
 test "an insurer isn't given a reserve whose odds are too uncertain" {
-  insurer = Model { start: Year {}, step: pay_claims, score: loss_of, status: year_status }
-  found = curve(insurer, 1, one_to(3_000))
+  found = curve(insurer(), 1, one_to(3_000))
   expect "{found.points[7]}".starts_with("8: 0.008369 with a standard error of 0.00065,")
   expect "{found.points[25]}".starts_with("26: 0.0004699 with a standard error of 0.00016,")
   expect "{found.points[121]}".starts_with("122: 2.789e-10 with a standard error of 2.4e-10,")

@@ -1,4 +1,4 @@
-import ./samples { walk }
+import ./test/support/samples { walk }
 
 test "a replay has the start and the state after each step" {
   expect walk(1.0, 4).replay([]) == [1]

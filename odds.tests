@@ -1,11 +1,11 @@
 import math
 import random
 import tasks
-import ./runs { numbers_of }
-import ./splitting { Population, RunCount }
 import ./chains { Chain, chain_model, chain_odds }
 import ./ranges { FewRuns, ManyRepeats, Small, SomeExamples }
-import ./samples { buffer, counter, ladder, nan_at_25, no_limit, walk }
+import ./runs { numbers_of }
+import ./splitting { Population, RunCount }
+import ./test/support/samples { buffer, counter, ladder, nan_at_25, no_limit, walk }
 
 // The gambler's ruin formula.
 fn walk_odds(up: F64, top: Int) -> F64 {

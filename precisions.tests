@@ -1,10 +1,10 @@
 import math
 import sim
 import tasks
-import ./odds { NoEstimate, TooSmall, estimate, estimate_to_precision }
 import ./chains { Chain, chain_model }
+import ./odds { NoEstimate, TooSmall, estimate, estimate_to_precision }
 import ./ranges { FewRuns, Small }
-import ./samples { always_nan, buffer, counter, ladder, no_limit, no_top }
+import ./test/support/samples { always_nan, buffer, counter, ladder, no_limit, no_top }
 
 // Trials of 1 and 3 units in turn, whose standard deviation is about half of their mean.
 fn uneven(count: Size, unit: F64 = 0.125) -> List<Repeat> {

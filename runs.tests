@@ -1,4 +1,4 @@
-import ./samples { always_nan, no_limit, walk }
+import ./test/support/samples { always_nan, no_limit, walk }
 
 fn path_of(run: Run<Int>, model: Model<Int>) -> List<Int> {
   model.replay(numbers_of(run.path_toward(model, :event)))

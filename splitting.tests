@@ -1,7 +1,7 @@
-import ./runs { numbers_of }
 import ./chains { Chain, ChainScore, chain_model, chain_odds, winding_chain }
 import ./ranges { FewRuns }
-import ./samples { ladder, no_limit, walk }
+import ./runs { numbers_of }
+import ./test/support/samples { ladder, no_limit, walk }
 
 fn played(model: Model<Int>, size: RunCount, seed: u64) -> Repeat {
   var population = Population.new(model, size, no_limit, random.new(seed))

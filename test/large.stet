@@ -1,20 +1,10 @@
 // Runs the built package at sizes that the other tests don't reach, against exact answers.
-import odds { Model, Options, Status }
-import random
+import odds { Options }
 import ./support/checks { Wrong }
-
-fn up_or_down(edit position: Int, edit rng: random.Rng, up: F64) {
-  position += if rng.chance(up) { 1 } else { -1 }
-}
-
-fn height(position: Int) -> F64 { F64(position) }
-
-fn between(position: Int, top: Int) -> Status {
-  if position >= top { :reached } else if position <= 0 { :missed } else { :running }
-}
+import ./support/samples { walk }
 
 fn check_walk(name: Str, up: F64, top: Int, options: Options) {
-  model = Model { start: 1, step: up_or_down(_, _, up), score: height, status: between(_, top) }
+  model = walk(up, top)
   start = Clock.monotonic()
   found = odds.estimate(model, 1, options)
 

@@ -1,23 +1,12 @@
 // Asks the built package for precisions that take too many repeats for the other tests.
-import odds { Model, Options, Precision, Status }
-import random
+import odds { Options, Precision }
 import ./support/checks { Wrong, processor_time }
-
-fn arrive_or_leave(edit packets: Int, edit rng: random.Rng) {
-  packets += if rng.below(3) == 0 { 1 } else { -1 }
-}
-
-fn fullness(packets: Int) -> F64 { F64(packets) }
-
-fn status(packets: Int, top: Int) -> Status {
-  if packets >= top { :reached } else if packets == 0 { :missed } else { :running }
-}
+import ./support/samples { buffer, jump_or_climb, ladder, no_top }
 
 fn check_buffer(top: Int, precision: Precision, options: Options, low: Size, high: Size) {
-  buffer = Model { start: 1, step: arrive_or_leave, score: fullness, status: status(_, top) }
   start = Clock.monotonic()
   summary =
-    odds.estimate_to_precision(buffer, 1, precision, options, max_repeats: 10 * high).summary
+    odds.estimate_to_precision(buffer(top), 1, precision, options, max_repeats: 10 * high).summary
   Console.print("after {Clock.monotonic() - start}: {summary}")
 
   exact = 1.0 / (2.0.powi(top) - 1.0)
@@ -28,29 +17,8 @@ fn check_buffer(top: Int, precision: Precision, options: Options, low: Size, hig
   if not is_right { fail Wrong { what: "it gave {summary}" } }
 }
 
-// From 0, it may jump to the event at -1. Otherwise it climbs until it falls to -2.
-fn jump_or_climb(edit rung: Int, edit rng: random.Rng) {
-  if rung == 0 {
-    rung = if rng.chance(0.01) { -1 } else { 1 }
-  } else {
-    climb(edit rung, edit rng)
-  }
-}
-
-fn climb(edit rung: Int, edit rng: random.Rng) {
-  rung = if rng.chance(0.5) { rung + 1 } else { -2 }
-}
-
-fn height(rung: Int) -> F64 { F64(rung) }
-
-table climb_status(rung: Int) -> Status {
-  -1   => :reached
-  -2   => :missed
-  else => :running
-}
-
 fn check_climb_fails_soon() {
-  model = Model { start: 0, step: climb, score: height, status: climb_status }
+  model = ladder(0.5, no_top)
   options = Options { runs: 100 }
 
   start = processor_time()
@@ -73,8 +41,7 @@ fn check_climb_fails_soon() {
 
 // Trials that are too small don't cut the search short, if another has reached the event.
 fn check_jump_or_climb() {
-  model = Model { start: 0, step: jump_or_climb, score: height, status: climb_status }
-  summary = odds.estimate_to_precision(model, 1, 0.1, Options { runs: 100 }).summary
+  summary = odds.estimate_to_precision(jump_or_climb(), 1, 0.1, Options { runs: 100 }).summary
   expected = "0.009533 with a standard error of 0.00091, from 151 repeats; "
     + "the estimate fell below 2.2e-308 in 58"
 

@@ -1,6 +1,6 @@
-// Models that several modules' tests share.
+// The models that the tests and the programs in test/ share.
+import odds { Model, Status }
 import random
-import ./models { Model, Status }
 
 // A `max_steps` that no run gets to.
 pub const no_limit = 1 << 56
@@ -33,7 +33,8 @@ fn climb_or_fall(edit rung: Int, edit rng: random.Rng, chance: F64) {
   rung = if rng.chance(chance) { rung + 1 } else { 0 }
 }
 
-// README.md's buffer. The chance that it gets to a level is 1 / (2^level - 1), up to its top.
+// README.md's buffer, which drains twice as fast as it fills. The chance that it gets to a level is
+// 1 / (2^level - 1), up to its top.
 pub fn buffer(top: Int = 30) -> Model<Int> { Model { ..walk(0.0, top), step: arrive_or_leave } }
 
 fn arrive_or_leave(edit packets: Int, edit rng: random.Rng) {
@@ -49,6 +50,43 @@ fn count_up(edit count: Int, edit _: random.Rng) { count += 1 }
 
 fn missed_at_five(count: Int) -> Status {
   if count == 5 { :missed } else { :running }
+}
+
+// From 0, it may jump to the event at -1. Otherwise it climbs until it falls to -2.
+pub fn jump_or_climb() -> Model<Int> {
+  Model { start: 0, step: jump_climb_or_fall, score: height, status: jumped_or_fell }
+}
+
+fn jump_climb_or_fall(edit rung: Int, edit rng: random.Rng) {
+  if rung == 0 {
+    rung = if rng.chance(0.01) { -1 } else { 1 }
+  } else {
+    rung = if rng.chance(0.5) { rung + 1 } else { -2 }
+  }
+}
+
+table jumped_or_fell(rung: Int) -> Status {
+  -1   => :reached
+  -2   => :missed
+  else => :running
+}
+
+pub data Year { loss: F64 = 0.0, months: Int = 0 }
+
+// An insurer's year, in which one rare, large claim is the likeliest way to a high loss.
+pub fn insurer() -> Model<Year> {
+  Model { start: Year {}, step: pay_claims, score: loss_of, status: year_status }
+}
+
+fn pay_claims(edit year: Year, edit rng: random.Rng) {
+  year.loss += (1.0 - rng.float()).pow(-1.0 / 3.0) - 2.0
+  year.months += 1
+}
+
+fn loss_of(year: Year) -> F64 { year.loss }
+
+fn year_status(year: Year) -> Status {
+  if year.months > 12 { :missed } else { :running }
 }
 
 pub fn always_nan(_: Int) -> F64 { F64.nan() }
