@@ -62,9 +62,9 @@ pub fn average(repeats: [Repeat]) -> Average {
   require repeats.size >= 2, repeats.any(repeat => repeat is :reached(_))
 
   // The square of an estimate below 1e-162 is 0 in an F64, so they're scaled up first.
-  estimates = repeats.map(repeat => if repeat is :reached(estimate) { estimate } else { 0.0 })
-  largest = estimates.max_by(estimate => estimate) else panic("there are repeats")
-  scaled = estimates.map(estimate => estimate / largest)
+  var scaled = repeats.map(repeat => if repeat is :reached(estimate) { estimate } else { 0.0 })
+  largest = scaled.max_by(estimate => estimate) else panic("there are repeats")
+  for edit estimate in scaled { estimate /= largest }
 
   count = F64(repeats.size)
   mean = math.exact_sum(scaled) / count
