@@ -67,8 +67,9 @@ pub fn estimate<State: Owned + Copy>(
     min(options.examples, 1) <= result.examples.size <= options.examples
   }
 
-  // The search's own records are right, before they're checked. `stet prove` calls this claim
-  // empty, but it isn't: if it's negated, the prover gives a counterexample.
+  // The search's own records are right, before they're checked. `stet prove` may call this claim
+  // empty, saying that no run gets as far as `play_back`. It isn't empty: if it's negated, the
+  // prover gives a counterexample.
   claim before examples.play_back(_, legs, _) { model.leads_to(:event, numbers_in(legs)) }
 
   // What's reported, with or without an estimate, is how the repeats really ended.
