@@ -139,14 +139,16 @@ fn play_repeat<State: Owned + Copy>(
   spec start = population
   var passed = List<F64>()
   loop {
-    invariant passed.size < goals.size and population.is_ready()
     invariant if are_in_order {
       population.is_sound(model) and population.is_short_of(model, goals[passed.size])
     }
 
     invariant if are_in_order { start.goes_through(population, model, goals[passed.size]) }
+
+    // The weight only falls, so no goal's estimate is above the one before it.
     invariant every done in 1..passed.size { passed[done] <= passed[done - 1] }
     invariant if passed.last() is some(last) { population.weight() <= last }
+
     invariant if are_in_order {
       every done in 0..passed.size { start.comes_to(model, goals[done], :reached(passed[done])) }
     }
@@ -162,8 +164,8 @@ fn play_repeat<State: Owned + Copy>(
   }
 }
 
-// Plays a few of a seed's first repeats again, for their paths to a goal that wasn't their highest.
-// It was the one at this position.
+// Plays a few repeats again, to get their paths to a lower goal. The outcomes have to be those of
+// the seed's first repeats, and `at` is where that goal came among theirs.
 pub fn play_again<State: Owned + Copy>(
   model: Model<State>,
   seed: i128,

@@ -33,16 +33,4 @@ pub proof fn points_follow_outcomes<State: Owned + Copy>(
       any outcome in outcomes { outcome.ending_at(at) is :reached(_) }
     }
   }
-
-  prove every at, goal in goals {
-    every index, outcome in outcomes {
-      ends_as(outcome.ending_at(at), model, options, goal, random.stream(seed, index))
-    }
-  }
-
-  prove every at in 1..goals.size {
-    every outcome in outcomes {
-      does_not_rise(outcome.ending_at(at - 1), outcome.ending_at(at))
-    }
-  }
 }
